@@ -1,0 +1,82 @@
+// The extended Hamming (72, 64) code, for one word at a time.
+//
+// Each bit has a position from 0 to 127, as in Hamming's (127, 120) code. Check bits 0 to 6 stand
+// at the powers of two, and make the xor of the positions of all the set bits zero. Check bit 7
+// stands at 0, and makes the number of set bits even.
+
+pub const value_bits = 64
+pub const word_bits = 72
+
+// Bits 0 to 63 are the value's, from its lowest. Bits 64 to 71 are the check bits.
+pub type Bit = Int where 0 <= it < word_bits
+
+// A value and its check bits, as they're stored. Any of them may have flipped.
+pub data Word { value: u64, check: u8 }
+
+pub type Reading =
+  | clean(u64)      // No bit had flipped.
+  | corrected(u64)  // One bit had flipped, and this is the value from before it did.
+  | unrecoverable   // Two bits have flipped, so the value is lost.
+
+// Each byte of the value takes eight positions in a row, from one of these. Each has two or more
+// bits set, which keeps the value's bits off the check bits' positions.
+const byte_positions: [u8; 8] = [24, 40, 48, 72, 80, 96, 120, 56]
+
+// The check bits that a value with only this bit set would have: its position, and a top bit that
+// makes the count of set bits even.
+fn checks_of_bit(byte: Int, bit: Int) -> u8 {
+  position = byte_positions[byte] | u8(bit)
+  if position.count_ones() % 2 == 0 { position | 0x80 } else { position }
+}
+
+// The code is linear, so a value's check bits are the xor of those of its bytes.
+const checks_of_byte = make_checks_of_byte()
+
+fn make_checks_of_byte() -> [[u8; 256]; 8] {
+  var checks = [[u8(0); 256]; 8]
+  for byte in 0..8 {
+    for contents in 0..256 {
+      for bit in 0..8 {
+        if ((contents >> bit) & 1) == 1 { checks[byte][contents] ^= checks_of_bit(byte, bit) }
+      }
+    }
+  }
+
+  checks
+}
+
+// For each syndrome, the one bit whose flip would cause it, if there is one.
+const flipped_bit_of = make_flipped_bit_of()
+
+fn make_flipped_bit_of() -> [Bit?; 256] {
+  var bits: [Bit?; 256] = [none; 256]
+  for bit in 0..word_bits { bits[encode(0).flipped(bit).syndrome()] = bit }
+  bits
+}
+
+inline fn check_bits(value: u64) -> u8 {
+  var check: u8 = 0
+  for byte in 0..8 { check ^= checks_of_byte[byte][u8.wrap(value >> (8 * byte))] }
+  check
+}
+
+pub inline fn encode(value: u64) -> Word { Word { value, check: check_bits(value) } }
+
+pub fn Word.flipped(self, bit: Bit) -> Word {
+  if bit < value_bits {
+    Word { value: @value ^ (u64(1) << bit), check: @check }
+  } else {
+    Word { value: @value, check: @check ^ (u8(1) << (bit - value_bits)) }
+  }
+}
+
+// The check bits that disagree with the value. One flip leaves an odd number of them, and two leave
+// an even number that isn't zero.
+pub inline fn Word.syndrome(self) -> u8 { check_bits(@value) ^ @check }
+
+pub inline fn Word.decode(self) -> Reading {
+  syndrome = @syndrome()
+  if syndrome == 0 { return :clean(@value) }
+  bit = flipped_bit_of[syndrome] else return :unrecoverable
+  :corrected(@flipped(bit).value)
+}
