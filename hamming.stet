@@ -4,6 +4,8 @@
 // at the powers of two, and make the xor of the positions of all the set bits zero. Check bit 7
 // stands at 0, and makes the number of set bits even.
 
+part proofs/hamming
+
 pub const value_bits = 64
 pub const word_bits = 72
 
@@ -79,4 +81,31 @@ pub inline fn Word.decode(self) -> Reading {
   if syndrome == 0 { return :clean(@value) }
   bit = flipped_bit_of[syndrome] else return :unrecoverable
   :corrected(@flipped(bit).value)
+}
+
+// What the code guarantees, for every value and every choice of bits.
+
+pub proof fn no_flip_is_clean(value: u64) { claim encode(value).decode() == :clean(value) }
+
+pub proof fn one_flip_is_corrected(value: u64, bit: Bit) {
+  claim encode(value).flipped(bit).decode() == :corrected(value)
+
+  flip_adds_its_syndrome(encode(value), bit)
+  syndrome_names_its_bit(bit)
+  flip_is_undone(encode(value), bit)
+}
+
+pub proof fn two_flips_are_detected(value: u64, first: Bit, second: Bit) {
+  require first != second
+
+  claim encode(value).flipped(first).flipped(second).decode() == :unrecoverable
+
+  flip_adds_its_syndrome(encode(value), first)
+  flip_adds_its_syndrome(encode(value).flipped(first), second)
+  two_syndromes_name_no_bit(first, second)
+  prove encode(value).syndrome() == 0
+  prove encode(value).flipped(first).syndrome() == syndrome_of(first)
+  prove encode(value).flipped(first).flipped(second).syndrome()
+    == syndrome_of(first) ^ syndrome_of(second)
+  prove syndrome_of(first) ^ syndrome_of(second) != 0
 }
