@@ -27,6 +27,8 @@ const byte_positions: [u8; 8] = [24, 40, 48, 72, 80, 96, 120, 56]
 // The check bits that a value with only this bit set would have: its position, and a top bit that
 // makes the count of set bits even.
 fn checks_of_bit(byte: Int, bit: Int) -> u8 {
+  require 0 <= byte < 8, 0 <= bit < 8
+
   position = byte_positions[byte] | u8(bit)
   if position.count_ones() % 2 == 0 { position | 0x80 } else { position }
 }
