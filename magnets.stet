@@ -1,4 +1,4 @@
-// Memory for magnet settings that corrects a flipped bit, and detects two.
+// Memory for magnet settings that corrects a flipped bit, detects two, and scrubs itself.
 //
 // Each word is a 64-bit setting, stored with the 8 check bits of an extended Hamming code. Three or
 // more flips in one word are beyond the guarantee, and may be misread.
@@ -19,22 +19,52 @@ pub type Bit = hamming.Bit
 // What a read found: `:clean(setting)`, `:corrected(setting)` or `:unrecoverable`.
 pub type Reading = hamming.Reading
 
-// The errors that have been found since the memory was made.
+pub type WordsPerTick = Size where it >= 1
+
+// What one tick of the scrubber did.
+pub data Scrub {
+  // It visited the addresses `start..end`.
+  start: Size,
+  end: Size,
+  // How many of those words had one flip, and are now clean.
+  repaired: Size,
+  // How many have two flips. `peek` says which, and each needs a fresh setting.
+  unrecoverable: Size,
+}
+
+// What has been found since the memory was made.
 pub data Stats {
   // Single flips that a read found first, and repaired.
   corrected_reads: Int = 0,
   // Reads that had no setting to give.
   unrecoverable_reads: Int = 0,
+  // Single flips that the scrubber found first, and repaired.
+  scrub_repairs: Int = 0,
+  // Visits by the scrubber to an unrecoverable word. One word counts on each pass until it's
+  // written.
+  unrecoverable_visits: Int = 0,
+  // Times that the scrubber has reached the end of the memory.
+  passes: Int = 0,
 }
 
 // The settings and their check bits are in separate lists, so that a word takes 9 bytes, not 16.
-pub type Memory { values: List<u64>, checks: List<u8>, pub readonly stats: Stats = Stats {} }
-  where values.size == checks.size
+pub type Memory {
+  values: List<u64>,
+  checks: List<u8>,
+  pub readonly words_per_tick: WordsPerTick,
+  // Where the next tick starts.
+  pub readonly cursor: Size = 0,
+  pub readonly stats: Stats = Stats {},
+} where values.size == checks.size, cursor == 0 or cursor < values.size
 
 // Makes a memory of `size` words, each of which holds the setting 0. Nothing else here allocates.
-pub fn Memory.new(size: Size) -> Memory {
+pub fn Memory.new(size: Size, words_per_tick: WordsPerTick = 8) -> Memory {
   blank = encode(0)
-  Memory { values: List.filled(size, blank.value), checks: List.filled(size, blank.check) }
+  Memory {
+    values: List.filled(size, blank.value),
+    checks: List.filled(size, blank.check),
+    words_per_tick,
+  }
 }
 
 // The number of words. Their addresses start at 0.
@@ -76,6 +106,40 @@ pub fn Memory.peek(self, address: Size) -> Reading {
   claim never allocates
 
   @word(address).decode()
+}
+
+// Scrubs the next `words_per_tick` words, or those that are left before the end of the memory,
+// after which the next tick starts again at 0. It repairs each word that has one flip, and leaves
+// those with two as they are.
+pub fn Memory.tick(edit self) -> Scrub {
+  claim never allocates
+
+  start = @cursor
+  end = min(start + @words_per_tick, @size())
+  var repaired = 0, unrecoverable = 0
+  for address in start..end {
+    match @peek(address) {
+      :clean(_) => {}
+      :corrected(setting) => {
+        @write(address, setting)
+        repaired += 1
+        @stats.scrub_repairs += 1
+      }
+      :unrecoverable => {
+        unrecoverable += 1
+        @stats.unrecoverable_visits += 1
+      }
+    }
+  }
+
+  if end == @size() {
+    @cursor = 0
+    @stats.passes += 1
+  } else {
+    @cursor = end
+  }
+
+  Scrub { start, end, repaired, unrecoverable }
 }
 
 // Flips one stored bit, as radiation would. Flipping the same bit again puts it back.

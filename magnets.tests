@@ -44,3 +44,51 @@ test "a bit that flips twice is back as it was" (setting: u64, bit: Bit) {
   memory.flip(0, bit)
   expect memory.read(0) == :clean(setting)
 }
+
+test "ticks take the words in turn, and the last of a pass takes what's left" {
+  var memory = Memory.new(10, words_per_tick: 4)
+  for (start, end) in [(0, 4), (4, 8), (8, 10), (0, 4)] {
+    expect memory.tick() == Scrub { start, end, repaired: 0, unrecoverable: 0 }
+  }
+
+  expect memory.stats == Stats { passes: 1 }
+}
+
+test "a memory that's smaller than a tick is scrubbed once in each" {
+  size = each(0, 1, 7)
+  var memory = Memory.new(size, words_per_tick: each(7, 8, 1 << 56))
+  for _ in 0..2 {
+    expect memory.tick() == Scrub { start: 0, end: size, repaired: 0, unrecoverable: 0 }
+  }
+
+  expect memory.stats == Stats { passes: 2 }
+}
+
+test "a tick repairs a flip before a second joins it, but only in its own words" {
+  var memory = Memory.new(4, words_per_tick: 2)
+  for address in 0..4 {
+    memory.write(address, 1500)
+    memory.flip(address, 5)
+  }
+
+  expect memory.tick() == Scrub { start: 0, end: 2, repaired: 2, unrecoverable: 0 }
+  for address in 0..4 { memory.flip(address, 66) }
+  expect memory.read(0) == :corrected(1500) and memory.read(1) == :corrected(1500)
+  expect memory.read(2) == :unrecoverable and memory.read(3) == :unrecoverable
+}
+
+test "the scrubber reports a word with two flips on each pass, and leaves it untouched" {
+  var memory = Memory.new(3)
+  memory.write(1, 1500)
+  memory.flip(1, 0)
+  memory.flip(1, each(1, 63, 64, 71))
+  damaged = memory.word(1)
+  for _ in 0..3 {
+    expect memory.tick() == Scrub { start: 0, end: 3, repaired: 0, unrecoverable: 1 }
+    expect memory.word(1) == damaged
+  }
+
+  memory.write(1, 1600)
+  expect memory.tick().unrecoverable == 0
+  expect memory.stats == Stats { unrecoverable_visits: 3, passes: 4 }
+}

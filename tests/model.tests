@@ -1,0 +1,89 @@
+// Compares the package with a model that has no check bits. It just remembers what was written to
+// each word, and which bits have flipped since.
+import magnets { Bit, Memory, Reading, Scrub, Stats }
+
+type Cell { setting: u64 = 0, flips: List<Bit> = [] }
+type Model { cells: List<Cell>, words_per_tick: Int, next: Int = 0, stats: Stats = Stats {} }
+
+fn Cell.reading(self) -> Reading {
+  match @flips.size {
+    0 => :clean(@setting)
+    1 => :corrected(@setting)
+    else => :unrecoverable
+  }
+}
+
+fn Model.read(edit self, address: Int) -> Reading {
+  edit cell = @cells[address]
+  reading = cell.reading()
+  if cell.flips.size == 2 { @stats.unrecoverable_reads += 1 }
+  if cell.flips.size == 1 {
+    cell.flips.clear()
+    @stats.corrected_reads += 1
+  }
+
+  reading
+}
+
+fn Model.tick(edit self) -> Scrub {
+  var scrub = Scrub { start: @next, end: @next, repaired: 0, unrecoverable: 0 }
+  while scrub.end - scrub.start < @words_per_tick and scrub.end < @cells.size {
+    edit cell = @cells[scrub.end]
+    if cell.flips.size == 2 { scrub.unrecoverable += 1 }
+    if cell.flips.size == 1 {
+      cell.flips.clear()
+      scrub.repaired += 1
+    }
+
+    scrub.end += 1
+  }
+
+  @next = scrub.end % @cells.size
+  @stats.scrub_repairs += scrub.repaired
+  @stats.unrecoverable_visits += scrub.unrecoverable
+  if @next == 0 { @stats.passes += 1 }
+  scrub
+}
+
+// Returns false, and does nothing, for a word's third flip, which is beyond the guarantee.
+fn Model.flip(edit self, address: Int, bit: Bit) -> Bool {
+  edit flips = @cells[address].flips
+  if flips.find(bit) is some(at) {
+    _ = flips.remove(at)
+    return true
+  }
+
+  if flips.size == 2 { return false }
+  flips.push(bit)
+  true
+}
+
+// The memories are small, so that steps often meet at one word.
+type Small = Int where 1 <= it <= 14
+type Step = write(u8, u64) | read(u8) | flip(u8, Bit) | flip_two(u8, Bit, Bit) | tick
+
+test "the memory agrees with the model" (size: Small, words_per_tick: Small, steps: List<Step>) {
+  var memory = Memory.new(size, words_per_tick)
+  var model = Model { cells: List.filled(size, Cell {}), words_per_tick }
+  for step in steps {
+    match step {
+      :write(pick, setting) => {
+        memory.write(Int(pick) % size, setting)
+        model.cells[Int(pick) % size] = Cell { setting }
+      }
+      :read(pick) => expect memory.read(Int(pick) % size) == model.read(Int(pick) % size)
+      :flip(pick, bit) => flip_both(edit memory, edit model, Int(pick) % size, bit)
+      :flip_two(pick, first, second) => for bit in [first, second] {
+        flip_both(edit memory, edit model, Int(pick) % size, bit)
+      }
+      :tick => expect memory.tick() == model.tick()
+    }
+
+    for address, cell in model.cells { expect memory.peek(address) == cell.reading() }
+    expect memory.stats == model.stats
+  }
+}
+
+fn flip_both(edit memory: Memory, edit model: Model, address: Int, bit: Bit) {
+  if model.flip(address, bit) { memory.flip(address, bit) }
+}
