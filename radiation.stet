@@ -1,0 +1,47 @@
+// A repeatable source of bit flips. Each strike is equally likely to hit any stored bit, check bits
+// included, whatever was hit before. The same seed and the same calls give the same strikes.
+
+pub module
+
+must only panic explicitly
+
+import random
+import ./magnets { Bit, Memory, word_bits }
+
+pub type Radiation { rng: random.Rng }
+
+// The bit that a strike flipped.
+pub data Hit { address: Size, bit: Bit }
+
+pub fn Radiation.new(seed: u64) -> Radiation { Radiation { rng: random.new(seed) } }
+
+// Flips one bit of the memory, which can't be empty.
+pub fn Radiation.strike(edit self, edit memory: Memory) -> Hit {
+  require memory.size() > 0
+
+  claim never allocates
+
+  hit = Hit { address: @rng.below(memory.size()), bit: @rng.below(word_bits) }
+  memory.flip(hit.address, hit.bit)
+  hit
+}
+
+// Strikes the memory a random number of times, and returns how many. The number has a Poisson
+// distribution, as for particles that arrive independently. Its mean may be a fraction.
+pub fn Radiation.expose(edit self, edit memory: Memory, mean_strikes: F64) -> Int {
+  require memory.size() > 0, mean_strikes.is_finite(), mean_strikes >= 0.0
+
+  claim never allocates
+
+  var strikes = 0, arrival = @gap()
+  while arrival < mean_strikes {
+    _ = @strike(edit memory)
+    strikes += 1
+    arrival += @gap()
+  }
+
+  strikes
+}
+
+// The time from one strike to the next, which is exponentially distributed with a mean of 1.
+fn Radiation.gap(edit self) -> F64 { -(1.0 - @rng.float()).ln() }
