@@ -22,7 +22,7 @@ pub type Reading =
 
 // Each byte of the value takes eight positions in a row, from one of these. Each has two or more
 // bits set, which keeps the value's bits off the check bits' positions.
-const byte_positions: [u8; 8] = [24, 40, 48, 72, 80, 96, 120, 56]
+pub const byte_positions: [u8; 8] = [24, 40, 48, 72, 80, 96, 120, 56]
 
 // The check bits that a value with only this bit set would have: its position, and a top bit that
 // makes the count of set bits even.

@@ -8,6 +8,7 @@ pub module
 must only panic explicitly
 
 import ./hamming { Word, encode }
+import ./scan
 
 // The number of bits that are stored for each word, any of which may flip.
 pub const word_bits = hamming.word_bits
@@ -117,9 +118,12 @@ pub fn Memory.tick(edit self) -> Scrub {
   start = @cursor
   end = min(start + @words_per_tick, @size())
   var repaired = 0, unrecoverable = 0
-  for address in start..end {
+  var address = start
+  loop {
+    address = scan.next_damaged(@values, @checks, address, end)
+    if address == end { break }
     match @peek(address) {
-      :clean(_) => {}
+      :clean(_) => panic("the scan stopped at a clean word")
       :corrected(setting) => {
         @write(address, setting)
         repaired += 1
@@ -130,6 +134,8 @@ pub fn Memory.tick(edit self) -> Scrub {
         @stats.unrecoverable_visits += 1
       }
     }
+
+    address += 1
   }
 
   if end == @size() {

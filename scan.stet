@@ -1,0 +1,78 @@
+// Finds the next word that the scrubber has to look at. Nearly every word is clean, so this is
+// where its time goes, and it checks four words at once with vector instructions.
+//
+// A bit's position is its byte's position plus its own number in that byte. So the same two
+// 16-entry tables summarize every byte, and a mask then puts in each byte's position.
+
+import ./hamming { Word, byte_positions }
+
+const lanes = 4
+
+// A byte's summary is the xor of those of its set bits. Bits 0 to 2 are the bit's number, bits 3
+// to 6 are all set, and bit 7 is its last check bit if its byte's position has an even count of
+// ones.
+fn summary_of_bit(bit: u8) -> u8 {
+  bit | if bit.count_ones() % 2 == 0 { 0xf8 } else { 0x78 }
+}
+
+fn summaries_of_four_bits(first_bit: u8) -> [u8; 16] {
+  require first_bit <= 4
+
+  var summaries = [u8(0); 16]
+  for contents in 0..16 {
+    for bit in 0..4 {
+      if ((contents >> bit) & 1) == 1 { summaries[contents] ^= summary_of_bit(first_bit + u8(bit)) }
+    }
+  }
+
+  summaries
+}
+
+const low_summaries = summaries_of_four_bits(0)
+const high_summaries = summaries_of_four_bits(4)
+
+// Of bits 3 to 6 of each summary, this keeps those that are set in its byte's position.
+const position_mask: u64 = byte_positions.load_le64(0) | 0x8787_8787_8787_8787
+
+// Only the last byte's position has an odd count of ones. Its bit 7 is put right by its bit 6,
+// which is the byte's parity.
+const odd_position_mask: u64 = 0x80 << 56
+
+// Whether the four words from `at` on are all clean.
+inline fn block_is_clean(values: [u64], checks: [u8], at: Size) -> Bool {
+  require values.size == checks.size, at + lanes <= values.size
+
+  var bytes = [u8(0); 8 * lanes], sums = [u64(0); lanes]
+  for k in 0..lanes { sums[k] = values[at + k] }
+  for k in 0..lanes { bytes.store_le64(8 * k, sums[k]) }
+  for k in 0..8 * lanes {
+    bytes[k] = low_summaries[bytes[k] & 15] ^ high_summaries[bytes[k] >> 4]
+  }
+
+  for k in 0..lanes { sums[k] = bytes.load_le64(8 * k) }
+  for k in 0..lanes { sums[k] = check_bits_from(sums[k]) ^ u64(checks[at + k]) }
+
+  var syndromes: u64 = 0
+  for k in 0..lanes { syndromes |= sums[k] }
+  syndromes == 0
+}
+
+// Combines the summaries of a value's eight bytes.
+inline fn check_bits_from(summaries: u64) -> u64 {
+  var sum = (summaries & position_mask) ^ ((summaries <<% 1) & odd_position_mask)
+  sum ^= sum >> 32
+  sum ^= sum >> 16
+  (sum ^ (sum >> 8)) & 0xff
+}
+
+// Returns the first address in `start..end` whose word isn't clean, or else `end`.
+pub simd fn next_damaged(values: [u64], checks: [u8], start: Size, end: Size) -> Size {
+  require values.size == checks.size, start <= end <= values.size
+
+  claim start <= result <= end
+
+  var at = start
+  while at + lanes <= end and block_is_clean(values, checks, at) { at += lanes }
+  while at < end and Word { value: values[at], check: checks[at] }.syndrome() == 0 { at += 1 }
+  at
+}
