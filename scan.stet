@@ -4,7 +4,10 @@
 // A bit's position is its byte's position plus its own number in that byte. So the same two
 // 16-entry tables summarize every byte, and a mask then puts in each byte's position.
 
-import ./hamming { Word, byte_positions }
+part proofs/scan
+
+import cost
+import ./hamming { Word, byte_positions, encode }
 
 const lanes = 4
 
@@ -42,19 +45,36 @@ const odd_position_mask: u64 = 0x80 << 56
 inline fn block_is_clean(values: [u64], checks: [u8], at: Size) -> Bool {
   require values.size == checks.size, at + lanes <= values.size
 
-  var bytes = [u8(0); 8 * lanes], sums = [u64(0); lanes]
-  for k in 0..lanes { sums[k] = values[at + k] }
-  for k in 0..lanes { bytes.store_le64(8 * k, sums[k]) }
-  for k in 0..8 * lanes {
-    bytes[k] = low_summaries[bytes[k] & 15] ^ high_summaries[bytes[k] >> 4]
+  claim result == every k in 0..lanes { is_clean(values, checks, at + k) }
+
+  var block = [u64(0); lanes], sums = [u64(0); lanes]
+  for k in 0..lanes { block[k] = values[at + k] }
+  summaries = summarize(block)
+  for k in 0..lanes {
+    sums[k] = check_bits_from(summaries[k]) ^ u64(checks[at + k])
   }
 
-  for k in 0..lanes { sums[k] = bytes.load_le64(8 * k) }
-  for k in 0..lanes { sums[k] = check_bits_from(sums[k]) ^ u64(checks[at + k]) }
+  prove every k in 0..lanes { (sums[k] == 0) == is_clean(values, checks, at + k) } by {
+    summaries_give_check_bits(values[at + k])
+  }
 
   var syndromes: u64 = 0
   for k in 0..lanes { syndromes |= sums[k] }
   syndromes == 0
+}
+
+// Replaces each byte of each value with its summary.
+inline fn summarize(block: [u64; lanes]) -> [u64; lanes] {
+  claim every k in 0..lanes { result[k] == summaries_of(block[k]) } by bits
+
+  var bytes = [u8(0); 8 * lanes], summaries = [u64(0); lanes]
+  for k in 0..lanes { bytes.store_le64(8 * k, block[k]) }
+  for k in 0..8 * lanes {
+    bytes[k] = low_summaries[bytes[k] & 15] ^ high_summaries[bytes[k] >> 4]
+  }
+
+  for k in 0..lanes { summaries[k] = bytes.load_le64(8 * k) }
+  summaries
 }
 
 // Combines the summaries of a value's eight bytes.
@@ -70,9 +90,18 @@ pub simd fn next_damaged(values: [u64], checks: [u8], start: Size, end: Size) ->
   require values.size == checks.size, start <= end <= values.size
 
   claim start <= result <= end
+  claim every address in start..result { is_clean(values, checks, address) }
+  claim result == end or not is_clean(values, checks, result)
+  claim cost.steps() <= 20 * (result - start) + 100
 
   var at = start
   while at + lanes <= end and block_is_clean(values, checks, at) { at += lanes }
   while at < end and Word { value: values[at], check: checks[at] }.syndrome() == 0 { at += 1 }
   at
+}
+
+pub spec fn is_clean(values: [u64], checks: [u8], address: Int) -> Bool {
+  0 <= address < values.size
+    and address < checks.size
+    and Word { value: values[address], check: checks[address] }.syndrome() == 0
 }
