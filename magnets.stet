@@ -7,7 +7,8 @@ pub module
 
 must only panic explicitly
 
-import ./hamming { Word, encode }
+import cost
+import ./hamming { encode }
 import ./scan
 
 // The number of bits that are stored for each word, any of which may flip.
@@ -60,6 +61,9 @@ pub type Memory {
 
 // Makes a memory of `size` words, each of which holds the setting 0. Nothing else here allocates.
 pub fn Memory.new(size: Size, words_per_tick: WordsPerTick = 8) -> Memory {
+  claim result.size() == size and result.words_per_tick == words_per_tick and result.cursor == 0
+  claim every address in 0..size { result.stored(address) == encode(0) }
+
   blank = encode(0)
   Memory {
     values: List.filled(size, blank.value),
@@ -75,6 +79,7 @@ pub fn Memory.size(self) -> Size { @values.size }
 pub fn Memory.write(edit self, address: Size, setting: u64) {
   require address < @size()
 
+  claim @stored(address) == encode(setting) and @differs_only_at(old self, address)
   claim never allocates
 
   @store(address, encode(setting))
@@ -85,6 +90,9 @@ pub fn Memory.write(edit self, address: Size, setting: u64) {
 pub fn Memory.read(edit self, address: Size) -> Reading {
   require address < @size()
 
+  claim result == (old self).stored(address).decode()
+  claim @stored(address) == repaired((old self).stored(address))
+  claim @differs_only_at(old self, address)
   claim never allocates
 
   reading = @peek(address)
@@ -104,6 +112,7 @@ pub fn Memory.read(edit self, address: Size) -> Reading {
 pub fn Memory.peek(self, address: Size) -> Reading {
   require address < @size()
 
+  claim result == @stored(address).decode()
   claim never allocates
 
   @word(address).decode()
@@ -113,20 +122,39 @@ pub fn Memory.peek(self, address: Size) -> Reading {
 // after which the next tick starts again at 0. It repairs each word that has one flip, and leaves
 // those with two as they are.
 pub fn Memory.tick(edit self) -> Scrub {
+  claim result.start == old @cursor and result.end == min(result.start + @words_per_tick, @size())
+  claim @cursor == if result.end == @size() { 0 } else { result.end }
+  claim @is_scrubbed_from(old self, result.start, result.end)
+
+  // A lost setting is never passed in silence.
+  claim every at in result.start..result.end {
+    if (old self).stored(at).decode() is :unrecoverable { result.unrecoverable > 0 }
+  }
+
+  claim cost.steps() <= 150 * (@words_per_tick + 1)
   claim never allocates
 
   start = @cursor
   end = min(start + @words_per_tick, @size())
-  var repaired = 0, unrecoverable = 0
-  var address = start
+  var repairs = 0, unrecoverable = 0, address = start
   loop {
+    invariant start <= address <= end and @is_scrubbed_from(old self, start, address)
+    invariant every at in start..address {
+      if (old self).stored(at).decode() is :unrecoverable { unrecoverable > 0 }
+    }
+
+    invariant cost.steps() <= 150 * (address - start)
+
     address = scan.next_damaged(@values, @checks, address, end)
     if address == end { break }
+
+    // So the panic below can't happen.
+    prove @stored(address).decode() is not :clean(_)
     match @peek(address) {
       :clean(_) => panic("the scan stopped at a clean word")
       :corrected(setting) => {
         @write(address, setting)
-        repaired += 1
+        repairs += 1
         @stats.scrub_repairs += 1
       }
       :unrecoverable => {
@@ -145,13 +173,15 @@ pub fn Memory.tick(edit self) -> Scrub {
     @cursor = end
   }
 
-  Scrub { start, end, repaired, unrecoverable }
+  Scrub { start, end, repaired: repairs, unrecoverable }
 }
 
 // Flips one stored bit, as radiation would. Flipping the same bit again puts it back.
 pub fn Memory.flip(edit self, address: Size, bit: Bit) {
   require address < @size()
 
+  claim @stored(address) == (old self).stored(address).flipped(bit)
+  claim @differs_only_at(old self, address)
   claim never allocates
 
   @store(address, @word(address).flipped(bit))
@@ -168,4 +198,34 @@ inline fn Memory.store(edit self, address: Size, word: Word) {
 
   @values[address] = word.value
   @checks[address] = word.check
+}
+
+// The claims above are written in terms of these definitions.
+
+// A setting and its check bits.
+pub type Word = hamming.Word
+
+// The 72 bits at an address.
+pub spec fn Memory.stored(self, address: Int) -> Word {
+  Word { value: @values.get(address) else 0, check: @checks.get(address) else 0 }
+}
+
+// What a read or the scrubber leaves in place of a word.
+pub spec fn repaired(word: Word) -> Word {
+  if word.decode() is :corrected(setting) { encode(setting) } else { word }
+}
+
+// The other words are as they were, and so is the scrubber's schedule.
+pub spec fn Memory.differs_only_at(self, before: Memory, address: Int) -> Bool {
+  @size() == before.size()
+    and @words_per_tick == before.words_per_tick
+    and @cursor == before.cursor
+    and every other in 0..@size() { other == address or @stored(other) == before.stored(other) }
+}
+
+// The words in `start..end` have been repaired, and the others are as they were.
+pub spec fn Memory.is_scrubbed_from(self, before: Memory, start: Int, end: Int) -> Bool {
+  @size() == before.size() and @words_per_tick == before.words_per_tick and every at in 0..@size() {
+    @stored(at) == if start <= at < end { repaired(before.stored(at)) } else { before.stored(at) }
+  }
 }
