@@ -1,3 +1,6 @@
+import sim
+import tasks
+
 test "a new memory holds clean zeros" {
   var memory = Memory.new(3)
   expect memory.size() == 3
@@ -91,4 +94,20 @@ test "the scrubber reports a word with two flips on each pass, and leaves it unt
   memory.write(1, 1600)
   expect memory.tick().unrecoverable == 0
   expect memory.stats == Stats { unrecoverable_visits: 3, passes: 4 }
+}
+
+type Call = read | peek | write | flip
+
+test "an address past the end is refused" {
+  sim.allow_panics(1)
+  call = each(Call.all)
+  expect tasks.isolated(() => {
+    var memory = Memory.new(4)
+    match call {
+      :read => _ = memory.read(4)
+      :peek => _ = memory.peek(4)
+      :write => memory.write(4, 1500)
+      :flip => memory.flip(4, 0)
+    }
+  }) fails tasks.StopReport { .. }
 }
