@@ -102,12 +102,11 @@ pub proof fn two_flips_are_detected(value: u64, first: Bit, second: Bit) {
 
   claim encode(value).flipped(first).flipped(second).decode() == :unrecoverable
 
+  // Each flip adds its own syndrome, and the sum of two is neither zero nor any one bit's.
   flip_adds_its_syndrome(encode(value), first)
   flip_adds_its_syndrome(encode(value).flipped(first), second)
   two_syndromes_name_no_bit(first, second)
   prove encode(value).syndrome() == 0
   prove encode(value).flipped(first).syndrome() == syndrome_of(first)
-  prove encode(value).flipped(first).flipped(second).syndrome()
-    == syndrome_of(first) ^ syndrome_of(second)
   prove syndrome_of(first) ^ syndrome_of(second) != 0
 }

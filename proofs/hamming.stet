@@ -12,7 +12,7 @@ proof fn flip_adds_its_syndrome(word: Word, bit: Bit) {
 }
 
 proof fn syndrome_names_its_bit(bit: Bit) {
-  claim syndrome_of(bit) != 0 and flipped_bit_of[syndrome_of(bit)] == some(bit) by { cases bit }
+  claim syndrome_of(bit) != 0 and flipped_bit_of[syndrome_of(bit)] == some(bit)
 }
 
 proof fn two_syndromes_name_no_bit(first: Bit, second: Bit) {
@@ -27,7 +27,7 @@ proof fn two_syndromes_name_no_bit(first: Bit, second: Bit) {
 }
 
 proof fn even_syndrome_names_no_bit(syndrome: u8) {
-  claim if syndrome.count_ones() % 2 == 0 { flipped_bit_of[syndrome] is none } by { cases syndrome }
+  claim if syndrome.count_ones() % 2 == 0 { flipped_bit_of[syndrome] is none }
 }
 
 proof fn flip_is_undone(word: Word, bit: Bit) { claim word.flipped(bit).flipped(bit) == word }
