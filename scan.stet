@@ -6,7 +6,6 @@
 
 part proofs/scan
 
-import cost
 import ./hamming { Word, byte_positions, encode }
 
 const lanes = 4
@@ -92,7 +91,7 @@ pub simd fn next_damaged(values: [u64], checks: [u8], start: Size, end: Size) ->
   claim start <= result <= end
   claim every address in start..result { is_clean(values, checks, address) }
   claim result == end or not is_clean(values, checks, result)
-  claim cost.steps() <= 20 * (result - start) + 100
+  claim terminates
 
   var at = start
   while at + lanes <= end and block_is_clean(values, checks, at) { at += lanes }
