@@ -11,3 +11,8 @@
 5. The scrubber reaches every word in turn, and repairs every single flip that it passes.
 6. A tick's work is bounded by the number of words that I chose, and reads, writes and ticks allocate nothing.
 7. The same seed gives me the same flips.
+
+## Other rules
+- A tick never wraps around, so the last one of a pass may be short. A pass takes `size / words_per_tick` ticks, rounded up. An empty memory finishes a pass on every tick.
+- A bit that flips twice is back as it was, and counts as no flip.
+- `stats` counts sightings and not words: an unrecoverable word counts again at each read and each pass until it's written. A flip that's overwritten before anything sees it isn't counted.

@@ -27,7 +27,8 @@ pub fn Radiation.strike(edit self, edit memory: Memory) -> Hit {
 }
 
 // Strikes the memory a random number of times, and returns how many. The number has a Poisson
-// distribution, as for particles that arrive independently. Its mean may be a fraction.
+// distribution, as for particles that arrive independently. Its mean may be a fraction, and the
+// call takes time in proportion to it.
 pub fn Radiation.expose(edit self, edit memory: Memory, mean_strikes: F64) -> Int {
   require memory.size() > 0, mean_strikes.is_finite(), mean_strikes >= 0.0
 
