@@ -46,6 +46,8 @@ demo/main.stet is a control program that rewrites lost settings, and compares sc
     stet build demo/main.stet -o tmp/demo && tmp/demo
 
 ## Speed
+bench/control.stet times a control program that reads, writes and scrubs a million words under radiation.
+
 bench/main.stet, which is built in the same way, makes 50 passes over a million words. On one x86-64 core:
 
 | Job | A word | 50 passes |
