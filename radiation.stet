@@ -34,15 +34,21 @@ pub fn Radiation.expose(edit self, edit memory: Memory, mean_strikes: F64) -> In
 
   claim never allocates
 
-  var strikes = 0, arrival = @gap()
+  // Most exposures are brief and make no strike. A gap is never less than its draw, so those don't
+  // need the logarithm.
+  first = @rng.float()
+  if first >= mean_strikes { return 0 }
+
+  var strikes = 0, arrival = gap_for(first)
   while arrival < mean_strikes {
     _ = @strike(edit memory)
     strikes += 1
-    arrival += @gap()
+    arrival += gap_for(@rng.float())
   }
 
   strikes
 }
 
-// The time from one strike to the next, which is exponentially distributed with a mean of 1.
-fn Radiation.gap(edit self) -> F64 { -(1.0 - @rng.float()).ln() }
+// Turns a draw from 0 to 1 into the time from one strike to the next, which is exponentially
+// distributed with a mean of 1.
+fn gap_for(draw: F64) -> F64 { -(1.0 - draw).ln() }

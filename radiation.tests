@@ -55,3 +55,10 @@ test "an exposure makes as many flips as it says" {
   strikes = radiation.expose(edit memory, 20.0)
   expect strikes > 0 and memory.tick().repaired == strikes
 }
+
+test "a gap is never less than its draw" (bits: u64) {
+  for shift in 11..64 {
+    draw = F64(bits >> shift) / F64(1 << 53)
+    expect gap_for(draw) >= draw
+  }
+}
