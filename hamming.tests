@@ -1,4 +1,4 @@
-// The textbook code, a bit at a time. It shares nothing with the tables that it checks.
+// The textbook code, a bit at a time. It shares nothing with the masks that it checks.
 fn plain_check_bits(value: u64) -> u8 {
   var positions = List<u8>()
   for start in [24, 40, 48, 72, 80, 96, 120, 56] {
@@ -19,7 +19,7 @@ test "the check bits are those of the textbook code" (value: u64) {
   expect encode(value).check == plain_check_bits(value)
 }
 
-test "every entry of the tables is right" {
+test "the check bits are right for every byte in every place" {
   for byte in 0..8 {
     for contents in 0..256 {
       value = u64(contents) << (8 * byte)

@@ -74,8 +74,11 @@ pub fn Memory.new(size: Size, words_per_tick: WordsPerTick = 8) -> Memory {
 // The number of words. Their addresses start at 0.
 pub fn Memory.size(self) -> Size { @values.size }
 
+// `write`, `read` and `peek` are inline so that a caller's loop gets their vector instructions, and
+// tests the processor once and not on every call.
+
 // Stores a setting with fresh check bits, whatever had happened to the word before.
-pub fn Memory.write(edit self, address: Size, setting: u64) {
+pub inline fn Memory.write(edit self, address: Size, setting: u64) {
   require address < @size()
 
   claim @stored(address) == encode(setting) and @differs_only_at(old self, address)
@@ -86,7 +89,7 @@ pub fn Memory.write(edit self, address: Size, setting: u64) {
 
 // Reads a setting. If one bit had flipped, this also repairs the word, so the next read is clean.
 // If two have, it leaves the word as it is.
-pub fn Memory.read(edit self, address: Size) -> Reading {
+pub inline fn Memory.read(edit self, address: Size) -> Reading {
   require address < @size()
 
   claim result == (old self).stored(address).decode()
@@ -108,7 +111,7 @@ pub fn Memory.read(edit self, address: Size) -> Reading {
 }
 
 // Returns what `read` would, but repairs nothing and counts nothing.
-pub fn Memory.peek(self, address: Size) -> Reading {
+pub inline fn Memory.peek(self, address: Size) -> Reading {
   require address < @size()
 
   claim result == @stored(address).decode()
