@@ -7,6 +7,7 @@ pub module
 
 must only panic explicitly
 
+import hint
 import ./hamming { encode }
 import ./scan
 
@@ -74,8 +75,8 @@ pub fn Memory.new(size: Size, words_per_tick: WordsPerTick = 8) -> Memory {
 // The number of words. Their addresses start at 0.
 pub fn Memory.size(self) -> Size { @values.size }
 
-// `write`, `read` and `peek` are inline so that a caller's loop gets their vector instructions, and
-// tests the processor once and not on every call.
+// `write`, `read`, `peek` and `tick` are inline so that a caller's loop gets their vector
+// instructions, and tests the processor once and not on every call.
 
 // Stores a setting with fresh check bits, whatever had happened to the word before.
 pub inline fn Memory.write(edit self, address: Size, setting: u64) {
@@ -123,13 +124,13 @@ pub inline fn Memory.peek(self, address: Size) -> Reading {
 // Scrubs the next `words_per_tick` words, or those that are left before the end of the memory,
 // after which the next tick starts again at 0. It repairs each word that has one flip, and leaves
 // those with two as they are.
-pub fn Memory.tick(edit self) -> Scrub {
+pub inline fn Memory.tick(edit self) -> Scrub {
   claim result.start == old @cursor and result.end == min(result.start + @words_per_tick, @size())
   claim @cursor == if result.end == @size() { 0 } else { result.end }
-  claim @is_scrubbed_from(old self, result.start, result.end)
+  tested claim @is_scrubbed_from(old self, result.start, result.end)
 
   // A lost setting is never passed in silence.
-  claim every at in result.start..result.end {
+  tested claim every at in result.start..result.end {
     if (old self).stored(at).decode() is :unrecoverable { result.unrecoverable > 0 }
   }
 
@@ -138,32 +139,15 @@ pub fn Memory.tick(edit self) -> Scrub {
 
   start = @cursor
   end = min(start + @words_per_tick, @size())
-  var repairs = 0, unrecoverable = 0, address = start
-  loop {
-    invariant start <= address <= end and @is_scrubbed_from(old self, start, address)
-    invariant every at in start..address {
-      if (old self).stored(at).decode() is :unrecoverable { unrecoverable > 0 }
-    }
 
-    address = scan.next_damaged(@values, @checks, address, end)
-    if address == end { break }
-
-    // So the panic below can't happen.
-    prove @stored(address).decode() is not :clean(_)
-    match @peek(address) {
-      :clean(_) => panic("the scan stopped at a clean word")
-      :corrected(setting) => {
-        @write(address, setting)
-        repairs += 1
-        @stats.scrub_repairs += 1
-      }
-      :unrecoverable => {
-        unrecoverable += 1
-        @stats.unrecoverable_visits += 1
-      }
-    }
-
-    address += 1
+  // Most ticks find nothing, so the repairs are kept out of the caller's loop.
+  var found = scan.Found {}
+  suspect = scan.skip_clean_blocks(@values, @checks, start, end)
+  if suspect < end {
+    hint.cold_path()
+    found = scan.repair(edit @values, edit @checks, suspect, end)
+    @stats.scrub_repairs += found.repaired
+    @stats.unrecoverable_visits += found.unrecoverable
   }
 
   if end == @size() {
@@ -173,7 +157,7 @@ pub fn Memory.tick(edit self) -> Scrub {
     @cursor = end
   }
 
-  Scrub { start, end, repaired: repairs, unrecoverable }
+  Scrub { start, end, repaired: found.repaired, unrecoverable: found.unrecoverable }
 }
 
 // Flips one stored bit, as radiation would. Flipping the same bit again puts it back.

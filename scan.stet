@@ -1,5 +1,5 @@
-// Finds the next word that the scrubber has to look at. Nearly every word is clean, so this is
-// where its time goes, and it checks four words at once with vector instructions.
+// Finds and repairs the damaged words in a range. Nearly every word is clean, so the scrubber's
+// time goes in finding that out, and this checks a block of eight at once with vector instructions.
 //
 // A bit's position is its byte's position plus its own number in that byte. So the same two
 // 16-entry tables summarize every byte, and a mask then puts in each byte's position.
@@ -8,7 +8,7 @@ part proofs/scan
 
 import ./hamming { Word, byte_positions, encode }
 
-const lanes = 4
+const lanes = 8
 
 // A byte's summary is the xor of those of its set bits. Bits 0 to 2 are the bit's number, bits 3
 // to 6 are all set, and bit 7 is its last check bit if its byte's position has an even count of
@@ -40,26 +40,24 @@ const position_mask: u64 = byte_positions.load_le64(0) | 0x8787_8787_8787_8787
 // which is the byte's parity.
 const odd_position_mask: u64 = 0x80 << 56
 
-// Whether the four words from `at` on are all clean.
-inline fn block_is_clean(values: [u64], checks: [u8], at: Size) -> Bool {
+// Returns a bit for each of the eight words from `at` on, which is set if the word isn't clean.
+inline fn damage_in_block(values: [u64], checks: [u8], at: Size) -> u8 {
   require values.size == checks.size, at + lanes <= values.size
 
-  claim result == every k in 0..lanes { is_clean(values, checks, at + k) }
+  tested claim every k in 0..lanes { has_bit(result, k) != is_clean(values, checks, at + k) }
 
-  var block = [u64(0); lanes], sums = [u64(0); lanes]
+  var block = [u64(0); lanes], syndromes = [u64(0); lanes], damage: u8 = 0
   for k in 0..lanes { block[k] = values[at + k] }
   summaries = summarize(block)
   for k in 0..lanes {
-    sums[k] = check_bits_from(summaries[k]) ^ u64(checks[at + k])
+    syndromes[k] = check_bits_from(summaries[k]) ^ u64(checks[at + k])
   }
 
-  prove every k in 0..lanes { (sums[k] == 0) == is_clean(values, checks, at + k) } by {
-    summaries_give_check_bits(values[at + k])
+  for k in 0..lanes {
+    damage |= if (syndromes[k] & 0xff) != 0 { u8(1) << k } else { 0 }
   }
 
-  var syndromes: u64 = 0
-  for k in 0..lanes { syndromes |= sums[k] }
-  syndromes == 0
+  damage
 }
 
 // Replaces each byte of each value with its summary.
@@ -76,28 +74,64 @@ inline fn summarize(block: [u64; lanes]) -> [u64; lanes] {
   summaries
 }
 
-// Combines the summaries of a value's eight bytes.
+// Combines the summaries of a value's eight bytes. Only the result's lowest byte means anything.
 inline fn check_bits_from(summaries: u64) -> u64 {
   var sum = (summaries & position_mask) ^ ((summaries <<% 1) & odd_position_mask)
   sum ^= sum >> 32
   sum ^= sum >> 16
-  (sum ^ (sum >> 8)) & 0xff
+  sum ^ (sum >> 8)
 }
 
-// Returns the first address in `start..end` whose word isn't clean, or else `end`.
-pub simd fn next_damaged(values: [u64], checks: [u8], start: Size, end: Size) -> Size {
+// Passes over clean blocks from `start`, and returns where it stopped, which is at least `end` if
+// there's nothing to repair. The last block may reach past `end`, so that a range of any length is
+// as quick as whole blocks are.
+pub inline fn skip_clean_blocks(values: [u64], checks: [u8], start: Size, end: Size) -> Size {
   require values.size == checks.size, start <= end <= values.size
 
-  claim start <= result <= end
-  claim every address in start..result { is_clean(values, checks, address) }
-  claim result == end or not is_clean(values, checks, result)
-  claim terminates
+  tested claim start <= result <= min(end + lanes, values.size)
+  tested claim every address in start..result { is_clean(values, checks, address) }
 
   var at = start
-  while at + lanes <= end and block_is_clean(values, checks, at) { at += lanes }
-  while at < end and Word { value: values[at], check: checks[at] }.syndrome() == 0 { at += 1 }
+  while at + lanes <= values.size and damage_in_block(values, checks, at) == 0 {
+    at += lanes
+    if at >= end { break }
+  }
+
   at
 }
+
+// How many words had one flip, and how many have two.
+pub data Found { repaired: Size = 0, unrecoverable: Size = 0 }
+
+// Repairs each word in `start..end` that has one flip.
+pub simd fn repair(edit values: [u64], edit checks: [u8], start: Size, end: Size) -> Found {
+  require values.size == checks.size, start <= end <= values.size
+
+  var found = Found {}
+  for block in start..end by lanes {
+    // The memory's last few words don't fill a block, so each of them is a suspect.
+    var suspects: u8 = 0xff
+    if block + lanes <= values.size { suspects = damage_in_block(values, checks, block) }
+    while suspects != 0 {
+      address = block + suspects.trailing_zeros()
+      if address >= end { break }
+      suspects &= suspects - 1
+      match Word { value: values[address], check: checks[address] }.decode() {
+        :clean(_) => {}
+        :corrected(setting) => {
+          word = encode(setting)
+          (values[address], checks[address]) = (word.value, word.check)
+          found.repaired += 1
+        }
+        :unrecoverable => found.unrecoverable += 1
+      }
+    }
+  }
+
+  found
+}
+
+spec fn has_bit(mask: u8, k: Int) -> Bool { 0 <= k < lanes and ((mask >> k) & 1) == 1 }
 
 pub spec fn is_clean(values: [u64], checks: [u8], address: Int) -> Bool {
   0 <= address < values.size

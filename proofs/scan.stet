@@ -20,6 +20,6 @@ spec fn summaries_of(value: u64) -> u64 {
     | summary_at(value, 56)
 }
 
-proof fn summaries_give_check_bits(value: u64) {
-  claim check_bits_from(summaries_of(value)) == u64(encode(value).check) by bits
+pub proof fn summaries_give_check_bits(value: u64) {
+  tested claim u8.wrap(check_bits_from(summaries_of(value))) == encode(value).check
 }
