@@ -5,6 +5,7 @@ pub module
 
 must only panic explicitly
 
+import hint
 import random
 import ./magnets { Bit, Memory, word_bits }
 
@@ -29,7 +30,7 @@ pub fn Radiation.strike(edit self, edit memory: Memory) -> Hit {
 // Strikes the memory a random number of times, and returns how many. The number has a Poisson
 // distribution, as for particles that arrive independently. Its mean may be a fraction, and the
 // call takes time in proportion to it.
-pub fn Radiation.expose(edit self, edit memory: Memory, mean_strikes: F64) -> Int {
+pub inline fn Radiation.expose(edit self, edit memory: Memory, mean_strikes: F64) -> Int {
   require memory.size() > 0, mean_strikes.is_finite(), mean_strikes >= 0.0
 
   claim never allocates
@@ -39,11 +40,22 @@ pub fn Radiation.expose(edit self, edit memory: Memory, mean_strikes: F64) -> In
   first = @rng.float()
   if first >= mean_strikes { return 0 }
 
-  var strikes = 0, arrival = gap_for(first)
-  while arrival < mean_strikes {
+  hint.cold_path()
+  @strike_until(edit memory, gap_for(first), mean_strikes)
+}
+
+// Makes the strike that arrives at `first` and those that follow it, if they come before `end`.
+fn Radiation.strike_until(edit self, edit memory: Memory, first: F64, end: F64) -> Int {
+  require memory.size() > 0
+
+  hint.no_inline()
+  var strikes = 0, arrival = first
+  while arrival < end {
     _ = @strike(edit memory)
     strikes += 1
-    arrival += gap_for(@rng.float())
+    draw = @rng.float()
+    if arrival + draw >= end { break }
+    arrival += gap_for(draw)
   }
 
   strikes

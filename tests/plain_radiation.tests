@@ -44,10 +44,13 @@ test "any calls make the plain version's strikes" (seed: u64, size: u8, steps: L
   for address in 0..memory.size() { expect memory.peek(address) == plain_memory.peek(address) }
 }
 
-test "a mean just beside the first draw or its gap makes the plain version's strikes" (seed: u64) {
-  var ahead = random.new(seed)
-  draw = ahead.float()
-  for edge in [draw, -(1.0 - draw).ln()] {
+test "a mean just beside a draw or an arrival makes the plain version's strikes" (seed: u64) {
+  var ahead = random.new(seed), scratch = Memory.new(9)
+  first_draw = ahead.float()
+  arrival = -(1.0 - first_draw).ln()
+  _ = plain_strike(edit ahead, edit scratch)
+  second_draw = ahead.float()
+  for edge in [first_draw, arrival, arrival + second_draw, arrival - (1.0 - second_draw).ln()] {
     for mean in [edge * (1.0 - F64.epsilon()), edge, edge * (1.0 + F64.epsilon())] {
       var memory = Memory.new(9), radiation = Radiation.new(seed), rng = random.new(seed)
       expect radiation.expose(edit memory, mean) == plain_expose(edit rng, edit memory, mean)
