@@ -74,23 +74,43 @@ fn make_flipped_bit_of() -> [Bit?; 256] {
 // This is seven instructions with AVX-512. The fewer there are, the further the processor can run
 // ahead of a read that's waiting for memory, and the more reads it overlaps.
 inline fn check_bits(value: u64) -> u8 {
+  claim result == check_bits_by_table(value)
+
   simd512.enable()
-  var copies = [u64(0); 4], bytes = [u8(0); 32], halves = [u32(0); 8], parities = [u32(0); 8]
-  for k in 0..4 { copies[k] = value }
-  for k in 0..4 { bytes.store_le64(8 * k, copies[k]) }
-  for k in 0..8 { halves[k] = bytes.load_le32(4 * k) }
+  halves = spread_halves(value)
+  var parities = [u32(0); 8]
   for k in 0..8 {
+    invariant every j in 0..k { parities[j] == lane_parity(value, j) }
+
     covered = (halves[k] & own_masks[k]) ^ (halves[k ^ 1] & neighbor_masks[k])
     parities[k] = u32(covered.count_ones()) <<% 31
   }
 
-  // One instruction gathers the top bit of every lane.
-  var check: u8 = 0
+  proof lanes_give_check_bits(value, parities)
+  top_bits(parities)
+}
+
+// The value's low half in each even lane, and its high half in each odd one.
+inline fn spread_halves(value: u64) -> [u32; 8] {
+  claim every k in 0..8 { result[k] == half_of(value, k) } by bits
+
+  var copies = [u64(0); 4], bytes = [u8(0); 32], halves = [u32(0); 8]
+  for k in 0..4 { copies[k] = value }
+  for k in 0..4 { bytes.store_le64(8 * k, copies[k]) }
+  for k in 0..8 { halves[k] = bytes.load_le32(4 * k) }
+  halves
+}
+
+// Gathers the top bit of each lane, which takes one instruction.
+inline fn top_bits(lanes: [u32; 8]) -> u8 {
+  claim every k in 0..8 { u32((result >> k) & 1) == lanes[k] >> 31 } by bits
+
+  var bits: u8 = 0
   for k in 0..8 {
-    check |= if i32.wrap(parities[k]) < 0 { u8(1) << k } else { 0 }
+    bits |= if i32.wrap(lanes[k]) < 0 { u8(1) << k } else { 0 }
   }
 
-  check
+  bits
 }
 
 pub inline fn encode(value: u64) -> Word { Word { value, check: check_bits(value) } }
@@ -117,20 +137,22 @@ pub inline fn Word.decode(self) -> Reading {
 
 // What the code guarantees, for every value and every choice of bits.
 
-pub proof fn no_flip_is_clean(value: u64) { tested claim encode(value).decode() == :clean(value) }
+pub proof fn no_flip_is_clean(value: u64) { claim encode(value).decode() == :clean(value) }
 
 pub proof fn one_flip_is_corrected(value: u64, bit: Bit) {
-  tested claim encode(value).flipped(bit).decode() == :corrected(value)
+  claim encode(value).flipped(bit).decode() == :corrected(value)
 
   flip_adds_its_syndrome(encode(value), bit)
   syndrome_names_its_bit(bit)
   flip_is_undone(encode(value), bit)
+  prove encode(value).syndrome() == 0
+  prove encode(value).flipped(bit).syndrome() == syndrome_of(bit)
 }
 
 pub proof fn two_flips_are_detected(value: u64, first: Bit, second: Bit) {
   require first != second
 
-  tested claim encode(value).flipped(first).flipped(second).decode() == :unrecoverable
+  claim encode(value).flipped(first).flipped(second).decode() == :unrecoverable
 
   // Each flip adds its own syndrome, and the sum of two is neither zero nor any one bit's.
   flip_adds_its_syndrome(encode(value), first)

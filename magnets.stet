@@ -127,10 +127,10 @@ pub inline fn Memory.peek(self, address: Size) -> Reading {
 pub inline fn Memory.tick(edit self) -> Scrub {
   claim result.start == old @cursor and result.end == min(result.start + @words_per_tick, @size())
   claim @cursor == if result.end == @size() { 0 } else { result.end }
-  tested claim @is_scrubbed_from(old self, result.start, result.end)
+  claim @is_scrubbed_from(old self, result.start, result.end)
 
   // A lost setting is never passed in silence.
-  tested claim every at in result.start..result.end {
+  claim every at in result.start..result.end {
     if (old self).stored(at).decode() is :unrecoverable { result.unrecoverable > 0 }
   }
 
@@ -146,8 +146,8 @@ pub inline fn Memory.tick(edit self) -> Scrub {
   if suspect < end {
     hint.cold_path()
     found = scan.repair(edit @values, edit @checks, suspect, end)
-    @stats.scrub_repairs += found.repaired
-    @stats.unrecoverable_visits += found.unrecoverable
+    @stats.scrub_repairs = add_to_count(@stats.scrub_repairs, found.repaired)
+    @stats.unrecoverable_visits = add_to_count(@stats.unrecoverable_visits, found.unrecoverable)
   }
 
   if end == @size() {
@@ -182,6 +182,12 @@ inline fn Memory.store(edit self, address: Size, word: Word) {
 
   @values[address] = word.value
   @checks[address] = word.check
+}
+
+// A count grows by at most one for each word that's visited, so it would take centuries to
+// overflow.
+fn add_to_count(count: Int, more: Size) -> Int {
+  count.checked_add(more) else panic("a count overflowed")
 }
 
 // The claims above are written in terms of these definitions.

@@ -44,20 +44,34 @@ const odd_position_mask: u64 = 0x80 << 56
 inline fn damage_in_block(values: [u64], checks: [u8], at: Size) -> u8 {
   require values.size == checks.size, at + lanes <= values.size
 
-  tested claim every k in 0..lanes { has_bit(result, k) != is_clean(values, checks, at + k) }
+  claim every k in 0..lanes { has_bit(result, k) != is_clean(values, checks, at + k) }
 
-  var block = [u64(0); lanes], syndromes = [u64(0); lanes], damage: u8 = 0
+  var block = [u64(0); lanes], syndromes = [u64(0); lanes]
   for k in 0..lanes { block[k] = values[at + k] }
   summaries = summarize(block)
   for k in 0..lanes {
     syndromes[k] = check_bits_from(summaries[k]) ^ u64(checks[at + k])
   }
 
-  for k in 0..lanes {
-    damage |= if (syndromes[k] & 0xff) != 0 { u8(1) << k } else { 0 }
+  prove every k in 0..lanes {
+    ((syndromes[k] & 0xff) == 0) == is_clean(values, checks, at + k)
+  } by {
+    summaries_give_syndrome(Word { value: values[at + k], check: checks[at + k] })
   }
 
-  damage
+  nonzero_low_bytes(syndromes)
+}
+
+// Returns a bit for each lane, which is set if the lane's lowest byte isn't zero.
+inline fn nonzero_low_bytes(row: [u64; lanes]) -> u8 {
+  claim every k in 0..lanes { has_bit(result, k) == ((row[k] & 0xff) != 0) } by bits
+
+  var mask: u8 = 0
+  for k in 0..lanes {
+    mask |= if (row[k] & 0xff) != 0 { u8(1) << k } else { 0 }
+  }
+
+  mask
 }
 
 // Replaces each byte of each value with its summary.
@@ -88,11 +102,14 @@ inline fn check_bits_from(summaries: u64) -> u64 {
 pub inline fn skip_clean_blocks(values: [u64], checks: [u8], start: Size, end: Size) -> Size {
   require values.size == checks.size, start <= end <= values.size
 
-  tested claim start <= result <= min(end + lanes, values.size)
-  tested claim every address in start..result { is_clean(values, checks, address) }
+  claim start <= result <= min(end + lanes, values.size)
+  claim every address in start..result { is_clean(values, checks, address) }
+  claim terminates
 
   var at = start
   while at + lanes <= values.size and damage_in_block(values, checks, at) == 0 {
+    invariant every address in start..at { is_clean(values, checks, address) }
+
     at += lanes
     if at >= end { break }
   }
@@ -107,15 +124,33 @@ pub data Found { repaired: Size = 0, unrecoverable: Size = 0 }
 pub simd fn repair(edit values: [u64], edit checks: [u8], start: Size, end: Size) -> Found {
   require values.size == checks.size, start <= end <= values.size
 
+  claim is_done(old values, old checks, values, checks, start, end, result)
+  claim terminates
+
   var found = Found {}
   for block in start..end by lanes {
+    invariant is_done(old values, old checks, values, checks, start, min(block, end), found)
+
     // The memory's last few words don't fill a block, so each of them is a suspect.
     var suspects: u8 = 0xff
     if block + lanes <= values.size { suspects = damage_in_block(values, checks, block) }
+
+    spec var next = block
     while suspects != 0 {
+      invariant block <= next <= min(block + lanes, end)
+      invariant is_done(old values, old checks, values, checks, start, next, found)
+      invariant every at in block..next { not has_bit(suspects, at - block) }
+      invariant every at in next..min(block + lanes, end) {
+        has_bit(suspects, at - block) or is_clean(old values, old checks, at)
+      }
+
+      decreases suspects
+
+      proof lowest_bit_comes_first(suspects)
       address = block + suspects.trailing_zeros()
       if address >= end { break }
       suspects &= suspects - 1
+      spec next = address + 1
       match Word { value: values[address], check: checks[address] }.decode() {
         :clean(_) => {}
         :corrected(setting) => {
@@ -131,10 +166,36 @@ pub simd fn repair(edit values: [u64], edit checks: [u8], start: Size, end: Size
   found
 }
 
-spec fn has_bit(mask: u8, k: Int) -> Bool { 0 <= k < lanes and ((mask >> k) & 1) == 1 }
+pub spec fn word_at(values: [u64], checks: [u8], address: Int) -> Word {
+  Word { value: values.get(address) else 0, check: checks.get(address) else 0 }
+}
 
 pub spec fn is_clean(values: [u64], checks: [u8], address: Int) -> Bool {
-  0 <= address < values.size
-    and address < checks.size
-    and Word { value: values[address], check: checks[address] }.syndrome() == 0
+  word_at(values, checks, address).decode() is :clean(_)
+}
+
+// The words in `start..end` have been repaired, the others are as they were, and `found` doesn't
+// hide a lost one.
+pub spec fn is_done(
+  old_values: [u64],
+  old_checks: [u8],
+  values: [u64],
+  checks: [u8],
+  start: Int,
+  end: Int,
+  found: Found,
+) -> Bool {
+  found.repaired + found.unrecoverable <= end - start and every at in 0..values.size {
+    before = word_at(old_values, old_checks, at)
+    after = word_at(values, checks, at)
+    if start <= at < end {
+      match before.decode() {
+        :clean(_) => after == before
+        :corrected(setting) => after == encode(setting)
+        :unrecoverable => after == before and found.unrecoverable > 0
+      }
+    } else {
+      after == before
+    }
+  }
 }

@@ -20,6 +20,35 @@ spec fn summaries_of(value: u64) -> u64 {
     | summary_at(value, 56)
 }
 
-pub proof fn summaries_give_check_bits(value: u64) {
-  tested claim u8.wrap(check_bits_from(summaries_of(value))) == encode(value).check
+proof fn summaries_give_check_bits(value: u64) {
+  claim u8.wrap(check_bits_from(summaries_of(value))) == encode(value).check
+
+  prove u8.wrap(check_bits_from(summaries_of(value))) == hamming.check_bits_by_table(value) by bits
+}
+
+proof fn summaries_give_syndrome(word: Word) {
+  claim (((check_bits_from(summaries_of(word.value)) ^ u64(word.check)) & 0xff) == 0)
+    == (word.decode() is :clean(_))
+
+  summaries_give_check_bits(word.value)
+  low_bytes_cancel(check_bits_from(summaries_of(word.value)), word.check)
+}
+
+proof fn low_bytes_cancel(sum: u64, check: u8) {
+  claim (((sum ^ u64(check)) & 0xff) == 0) == (u8.wrap(sum) == check) by bits
+}
+
+spec fn has_bit(mask: u8, k: Int) -> Bool { 0 <= k < lanes and ((mask >> k) & 1) == 1 }
+
+proof fn lowest_bit_comes_first(mask: u8) {
+  require mask != 0
+
+  claim mask.trailing_zeros() < lanes and has_bit(mask, mask.trailing_zeros())
+  claim every k in 0..lanes {
+    if k < mask.trailing_zeros() { not has_bit(mask, k) }
+  }
+
+  claim every k in 0..lanes {
+    has_bit(mask & (mask - 1), k) == (k > mask.trailing_zeros() and has_bit(mask, k))
+  }
 }
