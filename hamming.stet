@@ -142,9 +142,9 @@ pub proof fn no_flip_is_clean(value: u64) { claim encode(value).decode() == :cle
 pub proof fn one_flip_is_corrected(value: u64, bit: Bit) {
   claim encode(value).flipped(bit).decode() == :corrected(value)
 
+  // The flip adds its own syndrome to a clean word's zero, and that syndrome names its bit.
   flip_adds_its_syndrome(encode(value), bit)
   syndrome_names_its_bit(bit)
-  flip_is_undone(encode(value), bit)
   prove encode(value).syndrome() == 0
   prove encode(value).flipped(bit).syndrome() == syndrome_of(bit)
 }

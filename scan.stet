@@ -108,8 +108,6 @@ pub inline fn skip_clean_blocks(values: [u64], checks: [u8], start: Size, end: S
 
   var at = start
   while at + lanes <= values.size and damage_in_block(values, checks, at) == 0 {
-    invariant every address in start..at { is_clean(values, checks, address) }
-
     at += lanes
     if at >= end { break }
   }

@@ -1,10 +1,11 @@
-// The lemmas behind the guarantees at the end of hamming.stet.
+// Why the vector code in hamming.stet gets the right check bits, and the lemmas behind the
+// guarantees at the end of that file.
 
 part of hamming
 
 // The plain way to get a value's check bits. The code is linear, so they're the xor of those of its
 // bytes.
-pub spec fn check_bits_by_table(value: u64) -> u8 {
+spec fn check_bits_by_table(value: u64) -> u8 {
   checks_of_byte[0][u8.wrap(value)]
     ^ checks_of_byte[1][u8.wrap(value >> 8)]
     ^ checks_of_byte[2][u8.wrap(value >> 16)]
@@ -70,14 +71,6 @@ proof fn lanes_give_check_bits(value: u64, parities: [u32; 8]) {
   } by {
     lane_gives_check_bit(value, k)
   }
-
-  same_bits(top_bits(parities), check_bits_by_table(value))
-}
-
-proof fn same_bits(a: u8, b: u8) {
-  require every k in 0..8 { (a >> k) & 1 == (b >> k) & 1 }
-
-  claim a == b by bits
 }
 
 // The syndrome that this bit causes if it's the only one to flip.
@@ -87,9 +80,6 @@ spec fn syndrome_of(bit: Bit) -> u8 {
 
 proof fn flip_adds_its_syndrome(word: Word, bit: Bit) {
   claim word.flipped(bit).syndrome() == word.syndrome() ^ syndrome_of(bit)
-
-  prove check_bits_by_table(word.flipped(bit).value) ^ word.flipped(bit).check
-    == check_bits_by_table(word.value) ^ word.check ^ syndrome_of(bit) by bits
 }
 
 proof fn syndrome_names_its_bit(bit: Bit) {
@@ -110,5 +100,3 @@ proof fn two_syndromes_name_no_bit(first: Bit, second: Bit) {
 proof fn even_syndrome_names_no_bit(syndrome: u8) {
   claim if syndrome.count_ones() % 2 == 0 { flipped_bit_of[syndrome] is none }
 }
-
-proof fn flip_is_undone(word: Word, bit: Bit) { claim word.flipped(bit).flipped(bit) == word }

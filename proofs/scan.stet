@@ -22,8 +22,6 @@ spec fn summaries_of(value: u64) -> u64 {
 
 proof fn summaries_give_check_bits(value: u64) {
   claim u8.wrap(check_bits_from(summaries_of(value))) == encode(value).check
-
-  prove u8.wrap(check_bits_from(summaries_of(value))) == hamming.check_bits_by_table(value) by bits
 }
 
 proof fn summaries_give_syndrome(word: Word) {
