@@ -46,18 +46,20 @@ demo/main.stet is a control program that rewrites lost settings, and compares sc
     stet build demo/main.stet -o tmp/demo && tmp/demo
 
 ## Speed
-bench/control.stet times a control program that reads, writes and scrubs a million words under radiation.
+The benchmarks are built in the same way. These times are for one x86-64 core with AVX-512, on a shared machine whose speed drifts.
 
-bench/main.stet, which is built in the same way, makes 50 passes over a million words. On one x86-64 core:
+bench/control.stet is a control program that scrubs a million words 300 times over under radiation, with three reads and a write at scattered addresses before each tick. It takes 1.1 s at 8 words a tick and 0.3 s at 64, mostly waiting for memory. It uses 9 MB, nearly all of which is the words themselves.
+
+bench/main.stet makes 50 passes over a million words:
 
 | Job | A word | 50 passes |
 |-|-|-|
-| Read or write, in order | 2 ns | 0.1 s |
-| Scrub 8 or more words a tick, with 1 in 1,000 flipped | 0.6 ns | 0.03 s |
-| Scrub 1 word a tick | 3 ns | 0.15 s |
-| Scrub with a flip in every word | 8 ns | 0.4 s |
+| Read or write, in order | 1.1 ns | 0.06 s |
+| Scrub 8 or more words a tick, with 1 in 1,000 flipped | 0.5 ns | 0.03 s |
+| Scrub 1 word a tick | 4 ns | 0.2 s |
+| Scrub with a flip in every word | 7 ns | 0.4 s |
 
-The scrubber checks four words at once, so it's fastest when `words_per_tick` is a multiple of 4.
+With only AVX2, expect up to twice those times, and a little more for writes. The scrubber checks eight words at once, so it's fastest when `words_per_tick` is a multiple of 8.
 
 ## What's proved
 - Through any history of writes, reads, ticks and flips, a word with no flip reads as clean and a word with one as corrected, both with the setting that was last written. A word with two reads as unrecoverable. A third flip ends the promise for that word until it's next written (proved.stet).
@@ -66,6 +68,6 @@ The scrubber checks four words at once, so it's fastest when `words_per_tick` is
 - A tick starts where the last one ended, covers `words_per_tick` words or what's left of the pass, repairs every single flip among them, changes nothing else in the stored words, and ends.
 - Writes, reads, peeks, flips, ticks and strikes never allocate.
 
-**Only tested:** the exact counts in `stats` and in a tick's result (against a model, in tests/), that a tick's time doesn't grow with the memory (by timing a million words), and that radiation is repeatable, even and Poisson-distributed.
+**Only tested:** the exact counts in `stats` and in a tick's result (against a model, in tests/), what three or more flips read as (against a plain version), that a tick's time doesn't grow with the memory (by timing a million words), and that radiation is repeatable, even and Poisson-distributed, and makes the same strikes as a plain version.
 
 **Checked at run time:** an address past the end, a bit past 71, 0 words a tick, radiation on an empty memory, and a mean that's negative or not finite are the caller's mistakes, and panic. The proofs are about calls that return.
