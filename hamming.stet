@@ -6,7 +6,6 @@
 
 part proofs/hamming
 
-import hint
 import cpu/simd512
 
 pub const value_bits = 64
@@ -130,7 +129,6 @@ pub inline fn Word.syndrome(self) -> u8 { check_bits(@value) ^ @check }
 pub inline fn Word.decode(self) -> Reading {
   if check_bits(@value) == @check { return :clean(@value) }
 
-  hint.cold_path()
   bit = flipped_bit_of[@syndrome()] else return :unrecoverable
   :corrected(@flipped(bit).value)
 }

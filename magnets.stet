@@ -7,7 +7,6 @@ pub module
 
 must only panic explicitly
 
-import hint
 import ./hamming { encode }
 import ./scan
 
@@ -144,7 +143,6 @@ pub inline fn Memory.tick(edit self) -> Scrub {
   var found = scan.Found {}
   suspect = scan.skip_clean_blocks(@values, @checks, start, end)
   if suspect < end {
-    hint.cold_path()
     found = scan.repair(edit @values, edit @checks, suspect, end)
     @stats.scrub_repairs = add_to_count(@stats.scrub_repairs, found.repaired)
     @stats.unrecoverable_visits = add_to_count(@stats.unrecoverable_visits, found.unrecoverable)

@@ -5,7 +5,6 @@ pub module
 
 must only panic explicitly
 
-import hint
 import random
 import ./magnets { Bit, Memory, word_bits }
 
@@ -40,7 +39,6 @@ pub inline fn Radiation.expose(edit self, edit memory: Memory, mean_strikes: F64
   first = @rng.float()
   if first >= mean_strikes { return 0 }
 
-  hint.cold_path()
   @strike_until(edit memory, gap_for(first), mean_strikes)
 }
 
@@ -48,7 +46,6 @@ pub inline fn Radiation.expose(edit self, edit memory: Memory, mean_strikes: F64
 fn Radiation.strike_until(edit self, edit memory: Memory, first: F64, end: F64) -> Int {
   require memory.size() > 0
 
-  hint.no_inline()
   var strikes = 0, arrival = first
   while arrival < end {
     _ = @strike(edit memory)

@@ -96,7 +96,7 @@ inline fn check_bits_from(summaries: u64) -> u64 {
   sum ^ (sum >> 8)
 }
 
-// Passes over clean blocks from `start`, and returns where it stopped, which is at least `end` if
+// Passes over clean blocks from `start`, and returns where it stopped. If that's `end` or beyond,
 // there's nothing to repair. The last block may reach past `end`, so that a range of any length is
 // as quick as whole blocks are.
 pub inline fn skip_clean_blocks(values: [u64], checks: [u8], start: Size, end: Size) -> Size {
