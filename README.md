@@ -48,18 +48,18 @@ demo/main.stet is a control program that rewrites lost settings, and compares sc
 ## Speed
 The benchmarks are built in the same way. These times are for one x86-64 core with AVX-512, on a shared machine whose speed drifts.
 
-bench/control.stet is a control program that scrubs a million words 300 times over under radiation, with three reads and a write at scattered addresses before each tick. It takes 1.1 s at 8 words a tick and 0.3 s at 64, mostly waiting for memory. It uses 9 MB, nearly all of which is the words themselves.
+bench/control.stet is a control program that scrubs a million words 300 times over under radiation, with three reads and a write at scattered addresses before each tick. It takes 1.2 s at 8 words a tick and 0.3 s at 64, mostly waiting for memory. It uses 9 MB, nearly all of which is the words themselves.
 
 bench/main.stet makes 50 passes over a million words:
 
 | Job | A word | 50 passes |
 |-|-|-|
-| Read or write, in order | 1.1 ns | 0.06 s |
+| Read or write, in order | 1.3 ns | 0.06 s |
 | Scrub 8 or more words a tick, with 1 in 1,000 flipped | 0.5 ns | 0.03 s |
 | Scrub 1 word a tick | 4 ns | 0.2 s |
 | Scrub with a flip in every word | 7 ns | 0.4 s |
 
-With only AVX2, expect up to twice those times, and a little more for writes. The scrubber checks eight words at once, so it's fastest when `words_per_tick` is a multiple of 8.
+With only AVX2, expect up to about twice those times. The scrubber checks eight words at once, so it's fastest when `words_per_tick` is a multiple of 8.
 
 ## What's proved
 - Through any history of writes, reads, ticks and flips, a word with no flip reads as clean and a word with one as corrected, both with the setting that was last written. A word with two reads as unrecoverable. A third flip ends the promise for that word until it's next written (proved.stet).

@@ -139,7 +139,7 @@ pub inline fn Memory.tick(edit self) -> Scrub {
   start = @cursor
   end = min(start + @words_per_tick, @size())
 
-  // Most ticks find nothing, so the repairs are kept out of the caller's loop.
+  // Most ticks find nothing, so they only run this first, short loop.
   var found = scan.Found {}
   suspect = scan.skip_clean_blocks(@values, @checks, start, end)
   if suspect < end {
