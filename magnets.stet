@@ -7,6 +7,8 @@ pub module
 
 must only panic explicitly
 
+part proofs/magnets
+
 import ./hamming { encode }
 import ./scan
 
@@ -128,6 +130,9 @@ pub inline fn Memory.tick(edit self) -> Scrub {
   claim @cursor == if result.end == @size() { 0 } else { result.end }
   claim @is_scrubbed_from(old self, result.start, result.end)
 
+  claim result.repaired == (old self).correctable_in(result.start, result.end)
+  claim result.unrecoverable == (old self).lost_in(result.start, result.end)
+
   // A lost setting is never passed in silence.
   claim every at in result.start..result.end {
     if (old self).stored(at).decode() is :unrecoverable { result.unrecoverable > 0 }
@@ -142,6 +147,8 @@ pub inline fn Memory.tick(edit self) -> Scrub {
   // Most ticks find nothing, so they only run this first, short loop.
   var found = scan.Found {}
   suspect = scan.skip_clean_blocks(@values, @checks, start, end)
+  proof lost_words_are_counted(self, start, end)
+  proof skipped_words_add_nothing(self, start, min(suspect, end), end)
   if suspect < end {
     found = scan.repair(edit @values, edit @checks, suspect, end)
     @stats.scrub_repairs = add_to_count(@stats.scrub_repairs, found.repaired)
@@ -201,6 +208,16 @@ pub spec fn Memory.stored(self, address: Int) -> Word {
 // What a read or the scrubber leaves in place of a word.
 pub spec fn repaired(word: Word) -> Word {
   if word.decode() is :corrected(setting) { encode(setting) } else { word }
+}
+
+// How many of the words in `start..end` would read as corrected.
+pub spec fn Memory.correctable_in(self, start: Int, end: Int) -> Int {
+  range_list(start, end).count(at => @stored(at).decode() is :corrected(_))
+}
+
+// How many of them would read as unrecoverable.
+pub spec fn Memory.lost_in(self, start: Int, end: Int) -> Int {
+  range_list(start, end).count(at => @stored(at).decode() is :unrecoverable)
 }
 
 // The other words are as they were, and so is the scrubber's schedule.

@@ -122,12 +122,14 @@ pub data Found { repaired: Size = 0, unrecoverable: Size = 0 }
 pub simd fn repair(edit values: [u64], edit checks: [u8], start: Size, end: Size) -> Found {
   require values.size == checks.size, start <= end <= values.size
 
-  claim is_done(old values, old checks, values, checks, start, end, result)
+  claim is_done(old values, old checks, values, checks, start, end)
+  claim result.counts(old values, old checks, start, end)
   claim terminates
 
   var found = Found {}
   for block in start..end by lanes {
-    invariant is_done(old values, old checks, values, checks, start, min(block, end), found)
+    invariant is_done(old values, old checks, values, checks, start, min(block, end))
+    invariant found.counts(old values, old checks, start, min(block, end))
 
     // The memory's last few words don't fill a block, so each of them is a suspect.
     var suspects: u8 = 0xff
@@ -136,7 +138,8 @@ pub simd fn repair(edit values: [u64], edit checks: [u8], start: Size, end: Size
     spec var next = block
     while suspects != 0 {
       invariant block <= next <= min(block + lanes, end)
-      invariant is_done(old values, old checks, values, checks, start, next, found)
+      invariant is_done(old values, old checks, values, checks, start, next)
+      invariant found.counts(old values, old checks, start, next)
       invariant every at in block..next { not has_bit(suspects, at - block) }
       invariant every at in next..min(block + lanes, end) {
         has_bit(suspects, at - block) or is_clean(old values, old checks, at)
@@ -147,6 +150,7 @@ pub simd fn repair(edit values: [u64], edit checks: [u8], start: Size, end: Size
       proof lowest_bit_comes_first(suspects)
       address = block + suspects.trailing_zeros()
       if address >= end { break }
+      proof clean_words_add_nothing(old values, old checks, start, next, address)
       suspects &= suspects - 1
       spec next = address + 1
       match Word { value: values[address], check: checks[address] }.decode() {
@@ -159,6 +163,8 @@ pub simd fn repair(edit values: [u64], edit checks: [u8], start: Size, end: Size
         :unrecoverable => found.unrecoverable += 1
       }
     }
+
+    proof clean_words_add_nothing(old values, old checks, start, next, min(block + lanes, end))
   }
 
   found
@@ -172,8 +178,22 @@ pub spec fn is_clean(values: [u64], checks: [u8], address: Int) -> Bool {
   word_at(values, checks, address).decode() is :clean(_)
 }
 
-// The words in `start..end` have been repaired, the others are as they were, and `found` doesn't
-// hide a lost one.
+pub spec fn correctable_in(values: [u64], checks: [u8], start: Int, end: Int) -> Int {
+  range_list(start, end).count(at => word_at(values, checks, at).decode() is :corrected(_))
+}
+
+pub spec fn lost_in(values: [u64], checks: [u8], start: Int, end: Int) -> Int {
+  range_list(start, end).count(at => word_at(values, checks, at).decode() is :unrecoverable)
+}
+
+// These are exactly the numbers of damaged words in `start..end`.
+pub spec fn Found.counts(self, values: [u64], checks: [u8], start: Int, end: Int) -> Bool {
+  @repaired == correctable_in(values, checks, start, end)
+    and @unrecoverable == lost_in(values, checks, start, end)
+    and @repaired + @unrecoverable <= end - start
+}
+
+// The words in `start..end` have been repaired, and the others are as they were.
 pub spec fn is_done(
   old_values: [u64],
   old_checks: [u8],
@@ -181,16 +201,15 @@ pub spec fn is_done(
   checks: [u8],
   start: Int,
   end: Int,
-  found: Found,
 ) -> Bool {
-  found.repaired + found.unrecoverable <= end - start and every at in 0..values.size {
+  every at in 0..values.size {
     before = word_at(old_values, old_checks, at)
     after = word_at(values, checks, at)
     if start <= at < end {
       match before.decode() {
         :clean(_) => after == before
         :corrected(setting) => after == encode(setting)
-        :unrecoverable => after == before and found.unrecoverable > 0
+        :unrecoverable => after == before
       }
     } else {
       after == before

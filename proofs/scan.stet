@@ -50,3 +50,10 @@ proof fn lowest_bit_comes_first(mask: u8) {
     has_bit(mask & (mask - 1), k) == (k > mask.trailing_zeros() and has_bit(mask, k))
   }
 }
+
+proof fn clean_words_add_nothing(values: [u64], checks: [u8], start: Int, middle: Int, end: Int) {
+  require start <= middle <= end, every at in middle..end { is_clean(values, checks, at) }
+
+  claim correctable_in(values, checks, start, end) == correctable_in(values, checks, start, middle)
+  claim lost_in(values, checks, start, end) == lost_in(values, checks, start, middle)
+}

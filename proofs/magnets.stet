@@ -1,0 +1,23 @@
+// Lemmas for the claims in magnets.stet.
+
+part of magnets
+
+// What the scanner counts after the clean words is all that there is to count.
+proof fn skipped_words_add_nothing(memory: Memory, start: Int, suspect: Int, end: Int) {
+  require start <= suspect <= end
+  require every at in start..suspect { scan.is_clean(memory.values, memory.checks, at) }
+
+  claim memory.correctable_in(start, end)
+    == scan.correctable_in(memory.values, memory.checks, suspect, end)
+  claim memory.lost_in(start, end) == scan.lost_in(memory.values, memory.checks, suspect, end)
+
+  range_list_join(start, suspect, end)
+}
+
+proof fn lost_words_are_counted(memory: Memory, start: Int, end: Int) {
+  claim every at in start..end {
+    if memory.stored(at).decode() is :unrecoverable { memory.lost_in(start, end) > 0 }
+  } by {
+    prove range_list(start, end)[at - start] == at
+  }
+}
