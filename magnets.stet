@@ -64,6 +64,13 @@ pub type Memory {
 pub fn Memory.new(size: Size, words_per_tick: WordsPerTick = 8) -> Memory {
   claim result.size() == size and result.words_per_tick == words_per_tick and result.cursor == 0
   claim every address in 0..size { result.stored(address) == encode(0) }
+  claim result.stats == Stats {
+    corrected_reads: 0,
+    unrecoverable_reads: 0,
+    scrub_repairs: 0,
+    unrecoverable_visits: 0,
+    passes: 0,
+  }
 
   blank = encode(0)
   Memory {
@@ -84,6 +91,7 @@ pub inline fn Memory.write(edit self, address: Size, setting: u64) {
   require address < @size()
 
   claim @stored(address) == encode(setting) and @differs_only_at(old self, address)
+  claim @stats == old @stats
   claim never allocates
 
   @store(address, encode(setting))
@@ -97,6 +105,7 @@ pub inline fn Memory.read(edit self, address: Size) -> Reading {
   claim result == (old self).stored(address).decode()
   claim @stored(address) == repaired((old self).stored(address))
   claim @differs_only_at(old self, address)
+  claim @stats.adds_read(old @stats, result)
   claim never allocates
 
   reading = @peek(address)
@@ -132,6 +141,7 @@ pub inline fn Memory.tick(edit self) -> Scrub {
 
   claim result.repaired == (old self).correctable_in(result.start, result.end)
   claim result.unrecoverable == (old self).lost_in(result.start, result.end)
+  claim @stats.adds_tick(old @stats, result, ends_pass: result.end == @size())
 
   // A lost setting is never passed in silence.
   claim every at in result.start..result.end {
@@ -170,7 +180,7 @@ pub fn Memory.flip(edit self, address: Size, bit: Bit) {
   require address < @size()
 
   claim @stored(address) == (old self).stored(address).flipped(bit)
-  claim @differs_only_at(old self, address)
+  claim @differs_only_at(old self, address) and @stats == old @stats
   claim never allocates
 
   @store(address, @word(address).flipped(bit))
@@ -218,6 +228,24 @@ pub spec fn Memory.correctable_in(self, start: Int, end: Int) -> Int {
 // How many of them would read as unrecoverable.
 pub spec fn Memory.lost_in(self, start: Int, end: Int) -> Int {
   range_list(start, end).count(at => @stored(at).decode() is :unrecoverable)
+}
+
+// These are the counts from before, with one more read.
+pub spec fn Stats.adds_read(self, before: Stats, reading: Reading) -> Bool {
+  @corrected_reads == before.corrected_reads + Int(reading is :corrected(_))
+    and @unrecoverable_reads == before.unrecoverable_reads + Int(reading is :unrecoverable)
+    and @scrub_repairs == before.scrub_repairs
+    and @unrecoverable_visits == before.unrecoverable_visits
+    and @passes == before.passes
+}
+
+// These are the counts from before, with one more tick.
+pub spec fn Stats.adds_tick(self, before: Stats, scrub: Scrub, ends_pass: Bool) -> Bool {
+  @corrected_reads == before.corrected_reads
+    and @unrecoverable_reads == before.unrecoverable_reads
+    and @scrub_repairs == before.scrub_repairs + scrub.repaired
+    and @unrecoverable_visits == before.unrecoverable_visits + scrub.unrecoverable
+    and @passes == before.passes + Int(ends_pass)
 }
 
 // The other words are as they were, and so is the scrubber's schedule.
