@@ -104,6 +104,15 @@ pub inline fn skip_clean_blocks(values: [u64], checks: [u8], start: Size, end: S
 
   claim start <= result <= min(end + lanes, values.size)
   claim every address in start..result { is_clean(values, checks, address) }
+
+  // It only stops short at a block that has a damaged word, or that the memory is too small to
+  // fill. Stopping sooner would give the same answers, but slowly.
+  claim if result < end and result + lanes <= values.size {
+    any address in result..result + lanes { not is_clean(values, checks, address) }
+  }
+
+  // It stops at the start of a block, and doesn't go on past the one that holds the end.
+  claim (result - start) % lanes == 0 and (result < end + lanes or start == end)
   claim terminates
 
   var at = start
