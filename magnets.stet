@@ -148,6 +148,18 @@ pub inline fn Memory.tick(edit self) -> Scrub {
     if (old self).stored(at).decode() is :unrecoverable { result.unrecoverable > 0 }
   }
 
+  // Its work is bounded by what it looks at, and not just by what it changes. It checks blocks of
+  // eight that start among its own words, and at most one of them twice.
+  claim scan.damage_in_block.calls.size <= @words_per_tick.ceil_div(8) + 1
+  claim before scan.damage_in_block(_, _, at) {
+    old @cursor <= at < old @cursor + old @words_per_tick
+  }
+
+  // It only decodes a word by itself if that's damaged, or among the last seven of the memory.
+  claim Word.decode.calls.size <= @words_per_tick
+  claim Word.decode.calls.size
+    <= result.repaired + result.unrecoverable + max(result.end - (@size() - 7), 0)
+
   claim terminates
   claim never allocates
 

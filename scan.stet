@@ -113,10 +113,16 @@ pub inline fn skip_clean_blocks(values: [u64], checks: [u8], start: Size, end: S
 
   // It stops at the start of a block, and doesn't go on past the one that holds the end.
   claim (result - start) % lanes == 0 and (result < end + lanes or start == end)
+
+  // It checks each block that it passes once, and then at most the one that it stops at.
+  claim lanes * damage_in_block.calls.size
+    <= result - start + lanes * Int(result < end or start == end)
   claim terminates
 
   var at = start
   while at + lanes <= values.size and damage_in_block(values, checks, at) == 0 {
+    invariant lanes * damage_in_block.calls.size == at - start
+
     at += lanes
     if at >= end { break }
   }
@@ -133,12 +139,16 @@ pub simd fn repair(edit values: [u64], edit checks: [u8], start: Size, end: Size
 
   claim is_done(old values, old checks, values, checks, start, end)
   claim result.counts(old values, old checks, start, end)
+  claim lanes * damage_in_block.calls.size < end - start + lanes
+  claim Word.decode.calls.size <= result.most_decoded(values.size, start, end)
   claim terminates
 
   var found = Found {}
   for block in start..end by lanes {
     invariant is_done(old values, old checks, values, checks, start, min(block, end))
     invariant found.counts(old values, old checks, start, min(block, end))
+    invariant lanes * damage_in_block.calls.size <= block - start
+    invariant Word.decode.calls.size <= found.most_decoded(values.size, start, min(block, end))
 
     // The memory's last few words don't fill a block, so each of them is a suspect.
     var suspects: u8 = 0xff
@@ -149,6 +159,13 @@ pub simd fn repair(edit values: [u64], edit checks: [u8], start: Size, end: Size
       invariant block <= next <= min(block + lanes, end)
       invariant is_done(old values, old checks, values, checks, start, next)
       invariant found.counts(old values, old checks, start, next)
+      invariant Word.decode.calls.size <= found.most_decoded(values.size, start, next)
+      invariant every at in next..block + lanes {
+        if has_bit(suspects, at - block) and block + lanes <= values.size {
+          not is_clean(old values, old checks, at)
+        }
+      }
+
       invariant every at in block..next { not has_bit(suspects, at - block) }
       invariant every at in next..min(block + lanes, end) {
         has_bit(suspects, at - block) or is_clean(old values, old checks, at)
@@ -193,6 +210,11 @@ pub spec fn correctable_in(values: [u64], checks: [u8], start: Int, end: Int) ->
 
 pub spec fn lost_in(values: [u64], checks: [u8], start: Int, end: Int) -> Int {
   range_list(start, end).count(at => word_at(values, checks, at).decode() is :unrecoverable)
+}
+
+// A word is only decoded by itself if it's damaged, or too near the memory's end to start a block.
+pub spec fn Found.most_decoded(self, size: Int, start: Int, end: Int) -> Int {
+  min(end - start, @repaired + @unrecoverable + max(end + lanes - 1 - size, 0))
 }
 
 // These are exactly the numbers of damaged words in `start..end`.
