@@ -59,6 +59,8 @@ pub type Memory {
   pub readonly cursor: Size = 0,
   pub readonly stats: Stats = Stats {},
 } where values.size == checks.size, cursor == 0 or cursor < values.size
+  // Every pass is cut into the same ticks, so it takes as many wherever it's counted from.
+  claim @cursor % @words_per_tick == 0
 
 // Makes a memory of `size` words, each of which holds the setting 0. Nothing else here allocates.
 pub fn Memory.new(size: Size, words_per_tick: WordsPerTick = 8) -> Memory {
@@ -149,7 +151,7 @@ pub inline fn Memory.tick(edit self) -> Scrub {
   }
 
   // Its work is bounded by what it looks at, and not just by what it changes. It checks blocks of
-  // eight that start among its own words, and at most one of them twice.
+  // eight that start among its own words, and at most one more than it takes to cover them.
   claim scan.damage_in_block.calls.size <= @words_per_tick.ceil_div(8) + 1
   claim before scan.damage_in_block(_, _, at) {
     old @cursor <= at < old @cursor + old @words_per_tick

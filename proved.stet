@@ -1,6 +1,6 @@
-// The package's promise, proved of its real calls over any history. Users can't import this file.
+// The package's promises, proved of its real calls over any history. Users can't import this file.
 import ./hamming { encode }
-import ./magnets { Bit, Memory, Reading, Word }
+import ./magnets { Bit, Memory, Reading, Scrub, Word }
 
 pub type Event = write(Size, u64) | read(Size) | flip(Size, Bit) | tick
 
@@ -77,6 +77,126 @@ pub fn reads_keep_the_promise(
   }
 
   true
+}
+
+// Counts the scrubber's visits to one word, starting from any memory at any place in its pass. A
+// pass's worth of ticks visits it exactly once, whatever happens between them.
+pub fn every_word_has_its_turn(take memory: Memory, watched: Size, events: [Event]) -> Int {
+  require watched < memory.size()
+
+  claim if ticks_in(events) >= ticks_per_pass(old memory) { result >= 1 }
+  claim if ticks_in(events) <= ticks_per_pass(old memory) { result <= 1 }
+
+  spec pass = ticks_per_pass(memory)
+  spec first = ticks_before(memory, watched)
+  var visits = 0
+  for at, event in events {
+    invariant memory.size() == (old memory).size()
+      and memory.words_per_tick == (old memory).words_per_tick
+    invariant visits >= 0
+      and ticks_in(events[..at]) + ticks_before(memory, watched) == first + visits * pass
+
+    spec before = memory
+    if apply(edit memory, event) is some(scrub) {
+      proof tick_comes_nearer(before, memory, watched)
+      if scrub.start <= watched < scrub.end { visits += 1 }
+    }
+  }
+
+  proof turn_is_within_a_pass(old memory, watched)
+  proof turn_is_within_a_pass(memory, watched)
+  visits
+}
+
+// A single flip never outlasts a pass's worth of ticks, even in a word that nobody reads. This goes
+// by the stored bits, and not by what the ticks say that they did.
+pub fn no_flip_outlasts_a_pass(
+  take memory: Memory,
+  watched: Size,
+  setting: u64,
+  bit: Bit,
+  events: [Event],
+) -> Reading {
+  require watched < memory.size()
+
+  claim if ticks_in(events) >= ticks_per_pass(old memory)
+      and not events.any(event => alters(event, watched)) {
+    result == :clean(setting)
+  }
+
+  memory.write(watched, setting)
+  memory.flip(watched, bit)
+  proof hamming.no_flip_is_clean(setting)
+  proof hamming.one_flip_is_corrected(setting, bit)
+  proof turn_is_within_a_pass(memory, watched)
+  for at, event in events {
+    invariant memory.size() == (old memory).size()
+      and memory.words_per_tick == (old memory).words_per_tick
+    invariant events[..at].any(earlier => alters(earlier, watched))
+      or memory.stored(watched) == encode(setting)
+      or (memory.stored(watched) == encode(setting).flipped(bit)
+        and ticks_in(events[..at]) + ticks_before(memory, watched) < ticks_per_pass(old memory))
+
+    spec before = memory
+    if apply(edit memory, event) is not none {
+      proof tick_comes_nearer(before, memory, watched)
+    }
+  }
+
+  proof turn_is_within_a_pass(memory, watched)
+  memory.peek(watched)
+}
+
+// Makes an event's call, unless there's no such address. If it's a tick, this returns its result.
+inline fn apply(edit memory: Memory, event: Event) -> Scrub? {
+  match event {
+    :write(address, setting) => if address < memory.size() { memory.write(address, setting) }
+    :read(address) => if address < memory.size() { _ = memory.read(address) }
+    :flip(address, bit) => if address < memory.size() { memory.flip(address, bit) }
+    :tick => return memory.tick()
+  }
+
+  none
+}
+
+spec fn alters(event: Event, address: Int) -> Bool {
+  match event {
+    :write(target, _) | :flip(target, _) => target == address
+    :read(_) | :tick => false
+  }
+}
+
+spec fn ticks_in(events: [Event]) -> Int { events.count(event => event is :tick) }
+
+spec fn ticks_per_pass(memory: Memory) -> Int { memory.size().ceil_div(memory.words_per_tick) }
+
+// How many ticks come before the next one that visits this address.
+spec fn ticks_before(memory: Memory, address: Int) -> Int {
+  turn = address / memory.words_per_tick
+  next = memory.cursor / memory.words_per_tick
+  if turn >= next { turn - next } else { turn - next + ticks_per_pass(memory) }
+}
+
+proof fn turn_is_within_a_pass(memory: Memory, address: Size) {
+  require address < memory.size()
+
+  claim 0 <= ticks_before(memory, address) < ticks_per_pass(memory)
+}
+
+proof fn tick_comes_nearer(before: Memory, after: Memory, address: Size) {
+  spec end = min(before.cursor + before.words_per_tick, before.size())
+
+  require address < before.size()
+  require after.size() == before.size(), after.words_per_tick == before.words_per_tick
+  require after.cursor == if end == before.size() { 0 } else { end }
+
+  claim (ticks_before(before, address) == 0) == (before.cursor <= address < end)
+  claim ticks_before(after, address) + 1
+    == if before.cursor <= address < end {
+      ticks_per_pass(before)
+    } else {
+      ticks_before(before, address)
+    }
 }
 
 // The word's bits are exactly those that were written, with this damage.
