@@ -115,10 +115,20 @@ inline fn top_bits(lanes: [u32; 8]) -> u8 {
 pub inline fn encode(value: u64) -> Word { Word { value, check: check_bits(value) } }
 
 pub fn Word.flipped(self, bit: Bit) -> Word {
+  claim every other: Bit { result.is_set(other) == (@is_set(other) != (other == bit)) } by bits
+
   if bit < value_bits {
     Word { value: @value ^ (u64(1) << bit), check: @check }
   } else {
     Word { value: @value, check: @check ^ (u8(1) << (bit - value_bits)) }
+  }
+}
+
+pub spec fn Word.is_set(self, bit: Bit) -> Bool {
+  if bit < value_bits {
+    ((@value >> bit) & 1) == 1
+  } else {
+    ((@check >> (bit - value_bits)) & 1) == 1
   }
 }
 

@@ -6,7 +6,7 @@ pub module
 must only panic explicitly
 
 import random
-import ./magnets { Bit, Memory, word_bits }
+import ./magnets { Bit, Memory, Word, word_bits }
 
 pub type Radiation { rng: random.Rng }
 
@@ -19,6 +19,9 @@ pub fn Radiation.new(seed: u64) -> Radiation { Radiation { rng: random.new(seed)
 pub fn Radiation.strike(edit self, edit memory: Memory) -> Hit {
   require memory.size() > 0
 
+  claim result.address < memory.size()
+  claim memory.stored(result.address) == (old memory).stored(result.address).flipped(result.bit)
+  claim memory.differs_only_at(old memory, result.address) and memory.stats == (old memory).stats
   claim never allocates
 
   hit = Hit { address: @rng.below(memory.size()), bit: @rng.below(word_bits) }
@@ -32,6 +35,9 @@ pub fn Radiation.strike(edit self, edit memory: Memory) -> Hit {
 pub inline fn Radiation.expose(edit self, edit memory: Memory, mean_strikes: F64) -> Int {
   require memory.size() > 0, mean_strikes.is_finite(), mean_strikes >= 0.0
 
+  claim result == Radiation.strike.calls.size
+  claim is_struck_by(memory, old memory, Radiation.strike.calls)
+  claim if mean_strikes == 0.0 { result == 0 }
   claim never allocates
 
   // Most exposures are brief and make no strike. A gap is never less than its draw, so those don't
@@ -46,8 +52,14 @@ pub inline fn Radiation.expose(edit self, edit memory: Memory, mean_strikes: F64
 fn Radiation.strike_until(edit self, edit memory: Memory, first: F64, end: F64) -> Int {
   require memory.size() > 0
 
+  claim result == Radiation.strike.calls.size
+  claim is_struck_by(memory, old memory, Radiation.strike.calls)
+
   var strikes = 0, arrival = first
   while arrival < end {
+    invariant strikes == Radiation.strike.calls.size
+    invariant is_struck_by(memory, old memory, Radiation.strike.calls)
+
     _ = @strike(edit memory)
     strikes += 1
     draw = @rng.float()
@@ -61,3 +73,29 @@ fn Radiation.strike_until(edit self, edit memory: Memory, first: F64, end: F64) 
 // Turns a draw from 0 to 1 into the time from one strike to the next, which is exponentially
 // distributed with a mean of 1.
 fn gap_for(draw: F64) -> F64 { -(1.0 - draw).ln() }
+
+// The bits that these strikes named have flipped, and nothing else in the memory has changed.
+pub spec fn is_struck_by(
+  after: Memory,
+  before: Memory,
+  strikes: [CallOf<Radiation.strike>],
+) -> Bool {
+  after.size() == before.size()
+    and after.words_per_tick == before.words_per_tick
+    and after.cursor == before.cursor
+    and after.stats == before.stats
+    and every address in 0..after.size() {
+      after.stored(address) == struck(before.stored(address), address, strikes)
+    }
+}
+
+// What these strikes make of the word at an address.
+pub spec fn struck(word: Word, address: Int, strikes: [CallOf<Radiation.strike>]) -> Word {
+  latest = strikes.last() else return word
+  earlier = struck(word, address, strikes[..strikes.size - 1])
+  if latest.result is some(hit) and hit.address == address {
+    earlier.flipped(hit.bit)
+  } else {
+    earlier
+  }
+}
