@@ -13,10 +13,10 @@ pub type Radiation { rng: random.Rng }
 // The bit that a strike flipped.
 pub data Hit { address: Size, bit: Bit }
 
-pub fn Radiation.new(seed: u64) -> Radiation { Radiation { rng: random.new(seed) } }
+pub fn Radiation.new(seed: u64) -> Radiation uses nothing { Radiation { rng: random.new(seed) } }
 
 // Flips one bit of the memory, which can't be empty.
-pub fn Radiation.strike(edit self, edit memory: Memory) -> Hit {
+pub fn Radiation.strike(edit self, edit memory: Memory) -> Hit uses nothing {
   require memory.size() > 0
 
   claim result.address < memory.size()
@@ -32,7 +32,8 @@ pub fn Radiation.strike(edit self, edit memory: Memory) -> Hit {
 // Strikes the memory a random number of times, and returns how many. The number has a Poisson
 // distribution, as for particles that arrive independently. Its mean may be a fraction, and the
 // call takes time in proportion to it.
-pub inline fn Radiation.expose(edit self, edit memory: Memory, mean_strikes: F64) -> Int {
+pub inline fn Radiation.expose(edit self, edit memory: Memory, mean_strikes: F64) -> Int
+    uses nothing {
   require memory.size() > 0, mean_strikes.is_finite(), mean_strikes >= 0.0
 
   claim result == Radiation.strike.calls.size

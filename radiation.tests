@@ -16,6 +16,18 @@ test "a seed repeats an exposure" (seed: u64) {
   for address in 0..50 { expect first.peek(address) == second.peek(address) }
 }
 
+test "what a memory holds, and how it's scrubbed, doesn't change where it's struck" (seed: u64) {
+  var idle = Memory.new(20), busy = Memory.new(20, words_per_tick: 3)
+  var one = Radiation.new(seed), other = Radiation.new(seed)
+  for address in 0..20 {
+    busy.write(address, seed)
+    _ = busy.read(19 - address)
+    _ = busy.tick()
+    expect one.expose(edit idle, 3.0) == other.expose(edit busy, 3.0)
+    expect one.strike(edit idle) == other.strike(edit busy)
+  }
+}
+
 test "a strike flips the bit that it names, and no other" (seed: u64) {
   var radiation = Radiation.new(seed), memory = Memory.new(5)
   hit = radiation.strike(edit memory)
