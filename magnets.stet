@@ -74,6 +74,8 @@ pub fn Memory.new(size: Size, words_per_tick: WordsPerTick = 8) -> Memory {
     passes: 0,
   }
 
+  claim never panics
+
   blank = encode(0)
   Memory {
     values: List.filled(size, blank.value),
@@ -94,6 +96,7 @@ pub inline fn Memory.write(edit self, address: Size, setting: u64) {
 
   claim @stored(address) == encode(setting) and @differs_only_at(old self, address)
   claim @stats == old @stats
+  claim never panics
   claim never allocates
 
   @store(address, encode(setting))
@@ -108,6 +111,7 @@ pub inline fn Memory.read(edit self, address: Size) -> Reading {
   claim @stored(address) == repaired((old self).stored(address))
   claim @differs_only_at(old self, address)
   claim @stats.adds_read(old @stats, result)
+  claim never panics except [add_to_count]
   claim never allocates
 
   reading = @peek(address)
@@ -115,9 +119,9 @@ pub inline fn Memory.read(edit self, address: Size) -> Reading {
     :clean(_) => {}
     :corrected(setting) => {
       @write(address, setting)
-      @stats.corrected_reads += 1
+      @stats.corrected_reads = add_to_count(@stats.corrected_reads, 1)
     }
-    :unrecoverable => @stats.unrecoverable_reads += 1
+    :unrecoverable => @stats.unrecoverable_reads = add_to_count(@stats.unrecoverable_reads, 1)
   }
 
   reading
@@ -128,6 +132,7 @@ pub inline fn Memory.peek(self, address: Size) -> Reading {
   require address < @size()
 
   claim result == @stored(address).decode()
+  claim never panics
   claim never allocates
 
   @word(address).decode()
@@ -163,6 +168,7 @@ pub inline fn Memory.tick(edit self) -> Scrub {
     <= result.repaired + result.unrecoverable + max(result.end - (@size() - 7), 0)
 
   claim terminates
+  claim never panics except [add_to_count]
   claim never allocates
 
   start = @cursor
@@ -181,7 +187,7 @@ pub inline fn Memory.tick(edit self) -> Scrub {
 
   if end == @size() {
     @cursor = 0
-    @stats.passes += 1
+    @stats.passes = add_to_count(@stats.passes, 1)
   } else {
     @cursor = end
   }
@@ -195,6 +201,7 @@ pub fn Memory.flip(edit self, address: Size, bit: Bit) {
 
   claim @stored(address) == (old self).stored(address).flipped(bit)
   claim @differs_only_at(old self, address) and @stats == old @stats
+  claim never panics
   claim never allocates
 
   @store(address, @word(address).flipped(bit))

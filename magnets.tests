@@ -98,16 +98,32 @@ test "the scrubber reports a word with two flips on each pass, and leaves it unt
 
 type Call = read | peek | write | flip
 
-test "an address past the end is refused" {
+test "an address outside the memory is refused" {
   sim.allow_panics(1)
   call = each(Call.all)
+  address = each(4, -1)
   expect tasks.isolated(() => {
     var memory = Memory.new(4)
     match call {
-      :read => _ = memory.read(4)
-      :peek => _ = memory.peek(4)
-      :write => memory.write(4, 1500)
-      :flip => memory.flip(4, 0)
+      :read => _ = memory.read(address)
+      :peek => _ = memory.peek(address)
+      :write => memory.write(address, 1500)
+      :flip => memory.flip(address, 0)
     }
   }) fails tasks.StopReport { .. }
+}
+
+test "a bit that isn't stored is refused" {
+  sim.allow_panics(1)
+  bit = each(72, -1)
+  expect tasks.isolated(() => {
+    var memory = Memory.new(4)
+    memory.flip(0, bit)
+  }) fails tasks.StopReport { .. }
+}
+
+test "a scrubber that would never move is refused" {
+  sim.allow_panics(1)
+  words_per_tick = each(0, -1)
+  expect tasks.isolated(() => Memory.new(4, words_per_tick).size()) fails tasks.StopReport { .. }
 }

@@ -149,6 +149,9 @@ pub fn no_flip_outlasts_a_pass(
 
 // Makes an event's call, unless there's no such address. If it's a tick, this returns its result.
 inline fn apply(edit memory: Memory, event: Event) -> Scrub? {
+  // No call is refused at an address that exists, whatever state its word is in.
+  claim never panics except [magnets.add_to_count]
+
   match event {
     :write(address, setting) => if address < memory.size() { memory.write(address, setting) }
     :read(address) => if address < memory.size() { _ = memory.read(address) }

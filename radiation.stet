@@ -22,6 +22,7 @@ pub fn Radiation.strike(edit self, edit memory: Memory) -> Hit uses nothing {
   claim result.address < memory.size()
   claim memory.stored(result.address) == (old memory).stored(result.address).flipped(result.bit)
   claim memory.differs_only_at(old memory, result.address) and memory.stats == (old memory).stats
+  claim never panics
   claim never allocates
 
   hit = Hit { address: @rng.below(memory.size()), bit: @rng.below(word_bits) }
@@ -39,6 +40,7 @@ pub inline fn Radiation.expose(edit self, edit memory: Memory, mean_strikes: F64
   claim result == Radiation.strike.calls.size
   claim is_struck_by(memory, old memory, Radiation.strike.calls)
   claim if mean_strikes == 0.0 { result == 0 }
+  claim never panics except [one_more]
   claim never allocates
 
   // Most exposures are brief and make no strike. A gap is never less than its draw, so those don't
@@ -62,7 +64,7 @@ fn Radiation.strike_until(edit self, edit memory: Memory, first: F64, end: F64) 
     invariant is_struck_by(memory, old memory, Radiation.strike.calls)
 
     _ = @strike(edit memory)
-    strikes += 1
+    strikes = one_more(strikes)
     draw = @rng.float()
     if arrival + draw >= end { break }
     arrival += gap_for(draw)
@@ -70,6 +72,9 @@ fn Radiation.strike_until(edit self, edit memory: Memory, first: F64, end: F64) 
 
   strikes
 }
+
+// It would take centuries to make enough strikes to overflow their count.
+fn one_more(strikes: Int) -> Int { strikes.checked_add(1) else panic("a count overflowed") }
 
 // Turns a draw from 0 to 1 into the time from one strike to the next, which is exponentially
 // distributed with a mean of 1.

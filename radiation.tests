@@ -1,3 +1,6 @@
+import sim
+import tasks
+
 fn hits_from(seed: u64) -> List<Hit> {
   var radiation = Radiation.new(seed), memory = Memory.new(1000)
   List.filled_by(3, _ => radiation.strike(edit memory))
@@ -73,4 +76,26 @@ test "a gap is never less than its draw" (bits: u64) {
     draw = F64(bits >> shift) / F64(1 << 53)
     expect gap_for(draw) >= draw
   }
+}
+
+test "radiation on an empty memory is refused" {
+  sim.allow_panics(1)
+  is_exposure = each(false, true)
+  expect tasks.isolated(() => {
+    var radiation = Radiation.new(1), memory = Memory.new(0)
+    if is_exposure {
+      _ = radiation.expose(edit memory, 0.0)
+    } else {
+      _ = radiation.strike(edit memory)
+    }
+  }) fails tasks.StopReport { .. }
+}
+
+test "a mean that's negative or not finite is refused" {
+  sim.allow_panics(1)
+  mean = each(-5e-324, -1.0, F64.infinity(), -F64.infinity(), 0.0 / 0.0)
+  expect tasks.isolated(() => {
+    var radiation = Radiation.new(1), memory = Memory.new(4)
+    _ = radiation.expose(edit memory, mean)
+  }) fails tasks.StopReport { .. }
 }
