@@ -1,0 +1,47 @@
+#!/bin/sh
+# Counts the instructions that a tick runs, which unlike its time is the same on every run. The
+# claims limit the blocks and words that a tick checks, and this catches work of any other kind.
+#
+# The limits are about half as much again as the code for AVX2 takes, which is what valgrind runs.
+set -e
+if ! command -v valgrind > /dev/null || ! grep -qw avx2 /proc/cpuinfo; then
+  echo "Counting a tick's instructions needs valgrind and AVX2." > "${SKIP_FILE:-/dev/stderr}"
+  exit 0
+fi
+
+stet build tests/tick_work.stet -o tmp/tick_work
+
+# Prints the instructions in a run with this many ticks. The number is padded, so that reading it
+# always costs the same.
+count() {
+  valgrind --tool=callgrind --callgrind-out-file=tmp/tick_work.out --quiet \
+    tmp/tick_work "$size" "$words_per_tick" "$flips" "$(printf %06d "$1")" || exit 1
+  sed -n 's/^summary: //p' tmp/tick_work.out
+}
+
+# Checks the average of the ticks from one number up to another.
+check() {
+  before=$(count "$1")
+  after=$(count "$2")
+  each=$(((after - before) / ($2 - $1)))
+  echo "$size words, $words_per_tick a tick, $flips flips in each, ticks $1..$2: $each of $limit"
+  [ "$each" -gt 0 ] && [ "$each" -le "$limit" ]
+}
+
+while read -r flips words_per_tick limit; do
+  for size in 6400 256000; do
+    pass=$((size / words_per_tick))
+    check 0 50
+    check $((pass - 1)) "$pass"
+  done
+done <<'END'
+0 1 165
+0 8 120
+0 64 720
+1 1 360
+1 8 1100
+1 64 7800
+2 1 320
+2 8 740
+2 64 5000
+END
