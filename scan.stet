@@ -176,7 +176,7 @@ pub simd fn repair(edit values: [u64], edit checks: [u8], start: Size, end: Size
       proof lowest_bit_comes_first(suspects)
       address = block + suspects.trailing_zeros()
       if address >= end { break }
-      proof clean_words_add_nothing(old values, old checks, start, next, address)
+      proof clean_end_adds_nothing(old values, old checks, start, next, address)
       suspects &= suspects - 1
       spec next = address + 1
       match Word { value: values[address], check: checks[address] }.decode() {
@@ -190,7 +190,7 @@ pub simd fn repair(edit values: [u64], edit checks: [u8], start: Size, end: Size
       }
     }
 
-    proof clean_words_add_nothing(old values, old checks, start, next, min(block + lanes, end))
+    proof clean_end_adds_nothing(old values, old checks, start, next, min(block + lanes, end))
   }
 
   found

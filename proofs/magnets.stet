@@ -11,7 +11,20 @@ proof fn skipped_words_add_nothing(memory: Memory, start: Int, suspect: Int, end
     == scan.correctable_in(memory.values, memory.checks, suspect, end)
   claim memory.lost_in(start, end) == scan.lost_in(memory.values, memory.checks, suspect, end)
 
-  range_list_join(start, suspect, end)
+  // The memory and the scanner count alike, and the scanner's counts can leave out clean words.
+  counts_agree(memory, start, end)
+  scan.clean_start_adds_nothing(memory.values, memory.checks, start, suspect, end)
+}
+
+proof fn counts_agree(memory: Memory, start: Int, end: Int) {
+  decreases max(end - start, 0)
+
+  claim memory.correctable_in(start, end)
+    == scan.correctable_in(memory.values, memory.checks, start, end)
+  claim memory.lost_in(start, end) == scan.lost_in(memory.values, memory.checks, start, end)
+
+  // By induction, which is much quicker than the search that finds this unaided.
+  if start < end { counts_agree(memory, start, end - 1) }
 }
 
 proof fn lost_words_are_counted(memory: Memory, start: Int, end: Int) {

@@ -51,9 +51,31 @@ proof fn lowest_bit_comes_first(mask: u8) {
   }
 }
 
-proof fn clean_words_add_nothing(values: [u64], checks: [u8], start: Int, middle: Int, end: Int) {
+proof fn clean_end_adds_nothing(values: [u64], checks: [u8], start: Int, middle: Int, end: Int) {
   require start <= middle <= end, every at in middle..end { is_clean(values, checks, at) }
 
   claim correctable_in(values, checks, start, end) == correctable_in(values, checks, start, middle)
   claim lost_in(values, checks, start, end) == lost_in(values, checks, start, middle)
+}
+
+pub proof fn clean_start_adds_nothing(
+  values: [u64],
+  checks: [u8],
+  start: Int,
+  middle: Int,
+  end: Int,
+) {
+  require start <= middle <= end, every at in start..middle { is_clean(values, checks, at) }
+
+  decreases end - middle
+
+  claim correctable_in(values, checks, start, end) == correctable_in(values, checks, middle, end)
+  claim lost_in(values, checks, start, end) == lost_in(values, checks, middle, end)
+
+  // By induction on the words after the clean ones.
+  if middle == end {
+    clean_end_adds_nothing(values, checks, start, start, end)
+  } else {
+    clean_start_adds_nothing(values, checks, start, middle, end - 1)
+  }
 }
