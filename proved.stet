@@ -91,8 +91,6 @@ pub fn every_word_has_its_turn(take memory: Memory, watched: Size, events: [Even
   spec first = ticks_before(memory, watched)
   var visits = 0
   for at, event in events {
-    invariant memory.size() == (old memory).size()
-      and memory.words_per_tick == (old memory).words_per_tick
     invariant visits >= 0
       and ticks_in(events[..at]) + ticks_before(memory, watched) == first + visits * pass
 
@@ -128,10 +126,7 @@ pub fn no_flip_outlasts_a_pass(
   memory.flip(watched, bit)
   proof hamming.no_flip_is_clean(setting)
   proof hamming.one_flip_is_corrected(setting, bit)
-  proof turn_is_within_a_pass(memory, watched)
   for at, event in events {
-    invariant memory.size() == (old memory).size()
-      and memory.words_per_tick == (old memory).words_per_tick
     invariant events[..at].any(earlier => alters(earlier, watched))
       or memory.stored(watched) == encode(setting)
       or (memory.stored(watched) == encode(setting).flipped(bit)

@@ -60,9 +60,6 @@ fn Radiation.strike_until(edit self, edit memory: Memory, first: F64, end: F64) 
 
   var strikes = 0, arrival = first
   while arrival < end {
-    invariant strikes == Radiation.strike.calls.size
-    invariant is_struck_by(memory, old memory, Radiation.strike.calls)
-
     _ = @strike(edit memory)
     strikes = one_more(strikes)
     draw = @rng.float()

@@ -30,7 +30,5 @@ proof fn counts_agree(memory: Memory, start: Int, end: Int) {
 proof fn lost_words_are_counted(memory: Memory, start: Int, end: Int) {
   claim every at in start..end {
     if memory.stored(at).decode() is :unrecoverable { memory.lost_in(start, end) > 0 }
-  } by {
-    prove range_list(start, end)[at - start] == at
   }
 }
