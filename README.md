@@ -62,12 +62,25 @@ bench/main.stet makes 50 passes over a million words:
 With only AVX2, expect up to about twice those times. The scrubber checks eight words at once, so it's fastest when `words_per_tick` is a multiple of 8.
 
 ## What's proved
-- Through any history of writes, reads, ticks and flips, a word with no flip reads as clean and a word with one as corrected, both with the setting that was last written. A word with two reads as unrecoverable. A third flip ends the promise for that word until it's next written (proved.stet).
-- Reads and ticks leave every bit of a word with two flips as it is, and a tick that passes one reports that it found some.
-- A write, a read or a flip changes no other word.
-- A tick starts where the last one ended, covers `words_per_tick` words or what's left of the pass, repairs every single flip among them, changes nothing else in the stored words, and ends.
-- Writes, reads, peeks, flips, ticks and strikes never allocate.
+- **Reads.** Through any history of writes, reads, ticks and flips, a word with no flip reads as clean and a word with one as corrected, both with the setting that was last written. A word with two reads as unrecoverable. A third flip ends the promise for that word until it's next written (proved.stet).
+- **Lost words.** Reads and ticks leave every bit of a word with two flips as it is.
+- **Other words.** A write, a read or a flip changes no other word, and doesn't move the scrubber.
+- **A tick** starts where the last one ended, covers `words_per_tick` words or what's left of the pass, repairs every single flip among them, changes nothing else in the stored words, and ends. It reports exactly how many of them it repaired, and how many are unrecoverable.
+- **A pass.** From any place, `size / words_per_tick` ticks, rounded up, visit each word exactly once, whatever writes, reads and flips come between them. A word with one flip is clean again by then, with its setting, unless it's written or flipped again meanwhile (proved.stet).
+- **A tick's work.** It checks at most one more block of eight words than it takes to cover `words_per_tick`. Each block starts within that many words of the tick's start, so it may look at up to seven words past its own. It decodes at most `words_per_tick` words singly, and no more than it found damaged, apart from the memory's last seven. The quick scan only hands over to that slower work at a block that has a damaged word, or at those last words. This counts the checks, and not instructions or time.
+- **The counts** in `stats` start at 0. A read adds just what it returned, and a tick just what it reported and any pass that it finished. Writes, flips and radiation leave them alone.
+- **Radiation.** A strike flips just the bit that it names. An exposure returns the number of strikes that it made, and flips just the bits that those named. Neither moves the scrubber, or uses a clock or the system's random numbers. How many strikes come, and where they fall, is only tested.
+- **No allocation.** Writes, reads, peeks, flips, ticks, strikes and exposures never allocate.
+- **No refusals.** No call panics, except for the mistakes below, for want of memory, or if a count passes 2^63 - 1.
 
-**Only tested:** the exact counts in `stats` and in a tick's result (against a model, in tests/), what three or more flips read as (against a plain version), that a tick's time doesn't grow with the memory (by timing a million words), and that radiation is repeatable, even and Poisson-distributed, and makes the same strikes as a plain version.
+The proofs are about the source, and trust the compiler and Stet's `random`. That an exposure ends isn't proved, and it takes time in proportion to its mean.
 
-**Checked at run time:** an address past the end, a bit past 71, 0 words a tick, radiation on an empty memory, and a mean that's negative or not finite are the caller's mistakes, and panic. The proofs are about calls that return.
+## What's only tested
+- What three or more flips read as, against a plain memory (tests/plain_memory.tests).
+- That radiation is repeatable whatever the memory holds, is even and Poisson-distributed, and makes the same strikes as a plain version.
+- That the machine code gives the right answers with AVX-512, with only AVX2, and with neither. test/processors.py runs each version on every single and double flip, and on the control benchmark. It needs Python, objdump and x86-64 Linux, and is reported as skipped on a machine that can't run all three. Nothing tests a build for arm64.
+- That a tick does no other work to speak of. test/work.sh limits the instructions in a tick of the AVX2 version, equally for 6,400 words and 256,000. It's skipped without valgrind.
+- That a million words are scrubbed 50 times over in seconds (test/million.sh).
+
+## What's checked at run time
+An address outside the memory, a bit outside 0 to 71, fewer than 1 word a tick, radiation on an empty memory, and a mean that's negative or not finite are the caller's mistakes, and panic. Each has a test.
