@@ -13,7 +13,11 @@ pub type Radiation { rng: random.Rng }
 // The bit that a strike flipped.
 pub data Hit { address: Size, bit: Bit }
 
-pub fn Radiation.new(seed: u64) -> Radiation uses nothing { Radiation { rng: random.new(seed) } }
+pub fn Radiation.new(seed: u64) -> Radiation uses nothing {
+  claim never panics
+
+  Radiation { rng: random.new(seed) }
+}
 
 // Flips one bit of the memory, which can't be empty.
 pub fn Radiation.strike(edit self, edit memory: Memory) -> Hit uses nothing {
