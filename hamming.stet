@@ -117,11 +117,19 @@ pub inline fn encode(value: u64) -> Word { Word { value, check: check_bits(value
 pub fn Word.flipped(self, bit: Bit) -> Word {
   claim every other: Bit { result.is_set(other) == (@is_set(other) != (other == bit)) } by bits
 
-  if bit < value_bits {
-    Word { value: @value ^ (u64(1) << bit), check: @check }
-  } else {
-    Word { value: @value, check: @check ^ (u8(1) << (bit - value_bits)) }
-  }
+  mask = flip_masks[bit]
+  Word { value: @value ^ mask.value, check: @check ^ mask.check }
+}
+
+// For each bit, the word that has only that one set. A shift would do, but in vector code the
+// compiler unrolls a loop whose counter ends up in a shift, and that includes a caller's loops.
+const flip_masks = make_flip_masks()
+
+fn make_flip_masks() -> [Word; word_bits] {
+  var masks = [Word { value: 0, check: 0 }; word_bits]
+  for bit in 0..value_bits { masks[bit].value = u64(1) << bit }
+  for bit in value_bits..word_bits { masks[bit].check = u8(1) << (bit - value_bits) }
+  masks
 }
 
 pub spec fn Word.is_set(self, bit: Bit) -> Bool {
@@ -168,5 +176,8 @@ pub proof fn two_flips_are_detected(value: u64, first: Bit, second: Bit) {
   two_syndromes_name_no_bit(first, second)
   prove encode(value).syndrome() == 0
   prove encode(value).flipped(first).syndrome() == syndrome_of(first)
+  prove encode(value).flipped(first).flipped(second).syndrome()
+    == syndrome_of(first) ^ syndrome_of(second)
   prove syndrome_of(first) ^ syndrome_of(second) != 0
+  unnamed_syndrome_is_unrecoverable(encode(value).flipped(first).flipped(second))
 }

@@ -80,6 +80,18 @@ spec fn syndrome_of(bit: Bit) -> u8 {
 
 proof fn flip_adds_its_syndrome(word: Word, bit: Bit) {
   claim word.flipped(bit).syndrome() == word.syndrome() ^ syndrome_of(bit)
+
+  check_bits_are_linear(word.value, flip_masks[bit].value)
+  mask_has_its_syndrome(bit)
+}
+
+proof fn check_bits_are_linear(a: u64, b: u64) {
+  claim check_bits_by_table(a ^ b) == check_bits_by_table(a) ^ check_bits_by_table(b) by bits
+}
+
+proof fn mask_has_its_syndrome(bit: Bit) {
+  claim check_bits_by_table(flip_masks[bit].value) ^ flip_masks[bit].check
+    == syndrome_of(bit) by bits
 }
 
 proof fn syndrome_names_its_bit(bit: Bit) {
@@ -99,4 +111,10 @@ proof fn two_syndromes_name_no_bit(first: Bit, second: Bit) {
 
 proof fn even_syndrome_names_no_bit(syndrome: u8) {
   claim if syndrome.count_ones() % 2 == 0 { flipped_bit_of[syndrome] is none }
+}
+
+proof fn unnamed_syndrome_is_unrecoverable(word: Word) {
+  claim if word.syndrome() != 0 and flipped_bit_of[word.syndrome()] is none {
+    word.decode() == :unrecoverable
+  }
 }
