@@ -222,7 +222,7 @@ inline fn Memory.store(edit self, address: Size, word: Word) {
 
 // A count grows by at most one for each word that's visited, so it would take centuries to
 // overflow.
-fn add_to_count(count: Int, more: Size) -> Int {
+internal fn add_to_count(count: Int, more: Size) -> Int {
   count.checked_add(more) else panic("a count overflowed")
 }
 

@@ -1,6 +1,7 @@
 // The package's promises, proved of its real calls over any history. Users can't import this file.
 import ./hamming { encode }
 import ./magnets { Bit, Memory, Reading, Scrub, Word }
+import ./radiation { Radiation }
 
 pub type Event = write(Size, u64) | read(Size) | flip(Size, Bit) | tick
 
@@ -140,6 +141,35 @@ pub fn no_flip_outlasts_a_pass(
 
   proof turn_is_within_a_pass(memory, watched)
   memory.peek(watched)
+}
+
+// A function's own `never panics` only covers what its types and its `require` let in, and excuses
+// the helpers that it lists. So these three say what has to be accepted, as `apply` does below.
+
+pub fn any_memory_can_be_made(size: Size, words_per_tick: Size) -> Memory {
+  require words_per_tick >= 1
+
+  claim never panics
+
+  Memory.new(size, words_per_tick)
+}
+
+pub fn any_radiation_is_accepted(edit source: Radiation, edit memory: Memory, mean_strikes: F64) {
+  require memory.size() > 0, mean_strikes.is_finite(), mean_strikes >= 0.0
+
+  claim never panics except [radiation.one_more]
+
+  _ = source.strike(edit memory)
+  _ = source.expose(edit memory, mean_strikes)
+}
+
+pub fn any_count_that_fits_is_kept(count: Int, more: Size) {
+  require count + more <= Int.max_value()
+
+  claim never panics
+
+  _ = magnets.add_to_count(count, more)
+  if more == 1 { _ = radiation.one_more(count) }
 }
 
 // Makes an event's call, unless there's no such address. If it's a tick, this returns its result.

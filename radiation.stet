@@ -75,7 +75,9 @@ fn Radiation.strike_until(edit self, edit memory: Memory, first: F64, end: F64) 
 }
 
 // It would take centuries to make enough strikes to overflow their count.
-fn one_more(strikes: Int) -> Int { strikes.checked_add(1) else panic("a count overflowed") }
+internal fn one_more(strikes: Int) -> Int {
+  strikes.checked_add(1) else panic("a count overflowed")
+}
 
 // Turns a draw from 0 to 1 into the time from one strike to the next, which is exponentially
 // distributed with a mean of 1.
