@@ -74,6 +74,7 @@ pub fn Memory.new(size: Size, words_per_tick: WordsPerTick = 8) -> Memory {
     passes: 0,
   }
 
+  claim terminates
   claim never panics
 
   blank = encode(0)
@@ -96,6 +97,7 @@ pub inline fn Memory.write(edit self, address: Size, setting: u64) {
 
   claim @stored(address) == encode(setting) and @differs_only_at(old self, address)
   claim @stats == old @stats
+  claim terminates
   claim never panics
   claim never allocates
 
@@ -111,6 +113,7 @@ pub inline fn Memory.read(edit self, address: Size) -> Reading {
   claim @stored(address) == repaired((old self).stored(address))
   claim @differs_only_at(old self, address)
   claim @stats.adds_read(old @stats, result)
+  claim terminates
   claim never panics except [add_to_count]
   claim never allocates
 
@@ -132,6 +135,7 @@ pub inline fn Memory.peek(self, address: Size) -> Reading {
   require address < @size()
 
   claim result == @stored(address).decode()
+  claim terminates
   claim never panics
   claim never allocates
 
@@ -201,6 +205,7 @@ pub fn Memory.flip(edit self, address: Size, bit: Bit) {
 
   claim @stored(address) == (old self).stored(address).flipped(bit)
   claim @differs_only_at(old self, address) and @stats == old @stats
+  claim terminates
   claim never panics
   claim never allocates
 

@@ -26,6 +26,7 @@ pub fn Radiation.strike(edit self, edit memory: Memory) -> Hit uses nothing {
   claim result.address < memory.size()
   claim memory.stored(result.address) == (old memory).stored(result.address).flipped(result.bit)
   claim memory.differs_only_at(old memory, result.address) and memory.stats == (old memory).stats
+  claim terminates
   claim never panics
   claim never allocates
 
