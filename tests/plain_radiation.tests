@@ -58,3 +58,17 @@ test "a mean just beside a draw or an arrival makes the plain version's strikes"
     }
   }
 }
+
+test "a long exposure makes the plain version's strikes" {
+  mean = each(150.0, 1000.0, 100_000.0)
+  var memory = Memory.new(9), radiation = Radiation.new(2027), rng = random.new(2027)
+  expect radiation.expose(edit memory, mean) == plain_expose(edit rng, edit memory, mean)
+  expect radiation.strike(edit memory) == plain_strike(edit rng, edit memory)
+}
+
+test "a large memory is struck where the plain version strikes it" {
+  var memory = Memory.new(5_000_003), radiation = Radiation.new(2027), rng = random.new(2027)
+  for _ in 0..100 {
+    expect radiation.strike(edit memory) == plain_strike(edit rng, edit memory)
+  }
+}
