@@ -96,6 +96,26 @@ test "the scrubber reports a word with two flips on each pass, and leaves it unt
   expect memory.stats == Stats { unrecoverable_visits: 3, passes: 4 }
 }
 
+fn memory_with_three_flips() -> Memory {
+  var memory = Memory.new(1)
+  memory.write(0, 1500)
+  for bit in 0..3 { memory.flip(0, bit) }
+  memory
+}
+
+// The proof about histories promises nothing after a third flip, even if one then flips back.
+test "a word that goes from three flips back to two is unrecoverable" {
+  var memory = memory_with_three_flips()
+  memory.flip(0, each(0..3))
+  expect memory.tick().unrecoverable == 1 and memory.read(0) == :unrecoverable
+}
+
+// SPEC.md allows this, and NOTES.md asks whether it should.
+test "the scrubber can turn three flips into a wrong setting that reads as clean" {
+  var memory = memory_with_three_flips()
+  expect memory.tick().repaired == 1 and memory.read(0) == :clean(1491)
+}
+
 type Call = read | peek | write | flip
 
 test "an address outside the memory is refused" {
