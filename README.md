@@ -1,6 +1,6 @@
 # magnets
 
-Self-correcting memory for a simulated accelerator's magnet settings. Each word is a 64-bit setting, stored with the 8 check bits of an extended Hamming (72, 64) code. One flipped bit is corrected and two are detected. On each tick, a scrubber repairs the next few words before a second flip can join the first. **Three or more flips in one word may be misread.**
+Self-correcting memory for a simulated accelerator's magnet settings. Each word is a 64-bit setting, stored with the 8 check bits of an extended Hamming (72, 64) code. One flipped bit is corrected and two are detected. On each tick, a scrubber repairs the next few words before a second flip can join the first. **Three or more flips in one word may be misread,** and the scrubber may then store a wrong setting that reads as clean.
 
 ## Using it
 Add the package to your program with `stet add PATH/TO/THIS/FOLDER lab/magnets`.
@@ -61,6 +61,10 @@ bench/main.stet makes 50 passes over a million words:
 
 With only AVX2, expect up to about twice those times. The scrubber checks eight words at once, so it's fastest when `words_per_tick` is a multiple of 8.
 
+The system may not supply a new memory's pages until they're first used. If the first ticks and writes have to be as quick as later ones, write every word beforehand.
+
+Reads, writes and ticks are inlined, which can make the function that calls them vector code. There the compiler unrolls any loop of a fixed length whose counter is used in a shift, so two nested loops over `0..64` that write `(1 << a) | (1 << b)` take 25 s to build. To avoid that, put such patterns in a list first, as in `List.filled_by(64, bit => u64(1) << bit)`. Passing a counter to `flip` is fine.
+
 ## What's proved
 - **Reads.** Through any history of writes, reads, ticks and flips, a word with no flip reads as clean and a word with one as corrected, both with the setting that was last written. A word with two reads as unrecoverable. A third flip ends the promise for that word until it's next written (proved.stet).
 - **Lost words.** Reads and ticks leave every bit of a word with two flips as it is.
@@ -71,7 +75,8 @@ With only AVX2, expect up to about twice those times. The scrubber checks eight 
 - **The counts** in `stats` start at 0. A read adds just what it returned, and a tick just what it reported and any pass that it finished. Writes, flips and radiation leave them alone.
 - **Radiation.** A strike flips just the bit that it names. An exposure returns the number of strikes that it made, and flips just the bits that those named. Neither moves the scrubber, or uses a clock or the system's random numbers. How many strikes come, and where they fall, is only tested.
 - **No allocation.** Writes, reads, peeks, flips, ticks, strikes and exposures never allocate.
-- **No refusals.** No call panics, except for the mistakes below, for want of memory, or if a count passes 2^63 - 1.
+- **No refusals.** No call panics, except for the mistakes below, for want of memory, or if a count passes 2^63 - 1 (proved.stet).
+- **No hangs.** Making a memory ends, and so does every write, read, peek, flip, tick and strike.
 
 The proofs are about the source, and trust the compiler and Stet's `random`. That an exposure ends isn't proved, and it takes time in proportion to its mean.
 
@@ -81,6 +86,7 @@ The proofs are about the source, and trust the compiler and Stet's `random`. Tha
 - That the machine code gives the right answers with AVX-512, with only AVX2, and with neither. test/processors.py runs each version on every single and double flip, and on the control benchmark. It needs Python, objdump and x86-64 Linux, and is reported as skipped on a machine that can't run all three. Nothing tests a build for arm64.
 - That a tick does no other work to speak of. test/work.sh limits the instructions in a tick of the AVX2 version, equally for 6,400 words and 256,000. It's skipped without valgrind.
 - That a million words are scrubbed 50 times over in seconds (test/million.sh).
+- That passing loop counters to a call doesn't make the compiler copy out the caller's loops (test/callers.py and test/three_flips.sh).
 
 ## What's checked at run time
 An address outside the memory, a bit outside 0 to 71, fewer than 1 word a tick, radiation on an empty memory, and a mean that's negative or not finite are the caller's mistakes, and panic. Each has a test.

@@ -1,6 +1,6 @@
 // Checks an optimized build's answers for every single and double flip, in every place of a block
 // and among the memory's last words. `stet test` runs vector code a lane at a time, so
-// test/processors.sh runs this to try the real instructions.
+// test/processors.py runs this to try the real instructions.
 import magnets { Bit, Memory, Reading, Scrub }
 import random
 
