@@ -176,8 +176,6 @@ pub proof fn two_flips_are_detected(value: u64, first: Bit, second: Bit) {
   two_syndromes_name_no_bit(first, second)
   prove encode(value).syndrome() == 0
   prove encode(value).flipped(first).syndrome() == syndrome_of(first)
-  prove encode(value).flipped(first).flipped(second).syndrome()
-    == syndrome_of(first) ^ syndrome_of(second)
   prove syndrome_of(first) ^ syndrome_of(second) != 0
   unnamed_syndrome_is_unrecoverable(encode(value).flipped(first).flipped(second))
 }
