@@ -1,0 +1,66 @@
+// A word that a read or a tick has reported as unrecoverable stays so until it's written.
+import magnets { Memory, Scrub, Stats }
+
+// Word 3 has two flips, which nothing has seen yet.
+fn memory_with_a_lost_word() -> Memory {
+  var memory = Memory.new(16, words_per_tick: 8)
+  memory.write(3, 1500)
+  for bit in [0, 1] { memory.flip(3, bit) }
+  memory
+}
+
+test "a word that a read reported stays unrecoverable after a third flip, until it's written" {
+  var memory = memory_with_a_lost_word()
+  expect memory.read(3) == :unrecoverable
+  memory.flip(3, 2)
+  expect memory.tick() == Scrub { start: 0, end: 8, repaired: 0, unrecoverable: 1 }
+  expect memory.read(3) == :unrecoverable
+  expect memory.stats == Stats { unrecoverable_reads: 2, unrecoverable_visits: 1 }
+
+  memory.write(3, 1500)
+  expect memory.read(3) == :clean(1500)
+  memory.flip(3, 70)
+  expect memory.read(3) == :corrected(1500)
+}
+
+test "a word that a tick reported stays unrecoverable when four flips make it look clean" {
+  var memory = memory_with_a_lost_word()
+  expect memory.tick() == Scrub { start: 0, end: 8, repaired: 0, unrecoverable: 1 }
+  for bit in [2, 3] { memory.flip(3, bit) }
+  expect memory.peek(3) == :unrecoverable
+  expect memory.tick() == Scrub { start: 8, end: 16, repaired: 0, unrecoverable: 0 }
+  expect memory.tick() == Scrub { start: 0, end: 8, repaired: 0, unrecoverable: 1 }
+  expect memory.read(3) == :unrecoverable
+}
+
+test "a reported word stays unrecoverable when its bits flip back" {
+  var memory = memory_with_a_lost_word()
+  expect memory.read(3) == :unrecoverable
+  for bit in [1, 0] {
+    memory.flip(3, bit)
+    expect memory.read(3) == :unrecoverable
+  }
+
+  expect memory.tick() == Scrub { start: 0, end: 8, repaired: 0, unrecoverable: 1 }
+}
+
+test "a peek reports nothing" {
+  var memory = memory_with_a_lost_word()
+  expect memory.peek(3) == :unrecoverable
+  memory.flip(3, 1)
+  expect memory.read(3) == :corrected(1500)
+}
+
+test "a write ends the report of that word alone" {
+  var memory = Memory.new(67, words_per_tick: 67)
+  for address in [63, 64, 66] {
+    for bit in [0, 1] { memory.flip(address, bit) }
+  }
+
+  expect memory.tick() == Scrub { start: 0, end: 67, repaired: 0, unrecoverable: 3 }
+  memory.write(64, 9)
+  for address in 63..67 { memory.flip(address, 2) }
+  expect memory.tick() == Scrub { start: 0, end: 67, repaired: 2, unrecoverable: 2 }
+  expect memory.read(63) == :unrecoverable and memory.read(64) == :clean(9)
+  expect memory.read(65) == :clean(0) and memory.read(66) == :unrecoverable
+}
