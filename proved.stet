@@ -5,12 +5,13 @@ import ./radiation { Radiation }
 
 pub type Event = write(Size, u64) | read(Size) | flip(Size, Bit) | tick
 
-// Which of a word's bits are flipped, as an onlooker who saw every event would know.
+// What has happened to a word since it was written, as an onlooker who saw every event would know.
 pub type Damage =
   | intact
   | one(Bit)
   | two(Bit, Bit)
-  | beyond  // A third has flipped, so nothing is promised until the next write.
+  | beyond    // A third has flipped unseen, so nothing is promised until it's reported or written.
+  | reported  // A read or a tick found it unrecoverable, so its flips no longer matter.
 
 fn Damage.after_flip(self, bit: Bit) -> Damage {
   match self {
@@ -19,24 +20,28 @@ fn Damage.after_flip(self, bit: Bit) -> Damage {
     :two(first, second) if bit == first => :one(second)
     :two(first, second) if bit == second => :one(first)
     :two(_, _) | :beyond => :beyond
+    :reported => :reported
   }
 }
 
-fn Damage.after_visit(self) -> Damage {
-  if self is :one(_) { :intact } else { self }
+// A read or a tick has come to the word, and found this.
+fn Damage.after_visit(self, found: Reading) -> Damage {
+  if found is :unrecoverable { :reported } else if self is :one(_) { :intact } else { self }
 }
 
 fn is_promised(reading: Reading, setting: u64, damage: Damage) -> Bool {
   match damage {
     :intact => reading == :clean(setting)
     :one(_) => reading == :corrected(setting)
-    :two(_, _) => reading == :unrecoverable
+    :two(_, _) | :reported => reading == :unrecoverable
     :beyond => true
   }
 }
 
-// Watches one word of a new memory through any events, at any addresses. Every read of it gives the
-// last setting that was written, unless two bits are flipped, and then it's unrecoverable.
+// Watches one word of a new memory through any events, at any addresses. Every read and peek of it
+// gives the last setting that was written, unless two bits are flipped, and then it's
+// unrecoverable. Once a read or a tick has found it unrecoverable, it stays so until it's written,
+// whatever flips.
 pub fn reads_keep_the_promise(
   size: Size,
   words_per_tick: magnets.WordsPerTick,
@@ -52,6 +57,9 @@ pub fn reads_keep_the_promise(
     invariant memory.size() == size and holds(memory.stored(watched), setting, damage)
 
     proof damage_decides(memory.stored(watched), setting, damage)
+    peeked = memory.peek(watched)
+    if not is_promised(peeked, setting, damage) { return false }
+
     match event {
       :write(address, fresh) if address < size => {
         memory.write(address, fresh)
@@ -61,7 +69,7 @@ pub fn reads_keep_the_promise(
         reading = memory.read(address)
         if address == watched {
           if not is_promised(reading, setting, damage) { return false }
-          damage = damage.after_visit()
+          damage = damage.after_visit(reading)
         }
       }
       :flip(address, bit) if address < size => {
@@ -71,13 +79,28 @@ pub fn reads_keep_the_promise(
       }
       :tick => {
         scrub = memory.tick()
-        if scrub.start <= watched < scrub.end { damage = damage.after_visit() }
+        if scrub.start <= watched < scrub.end {
+          if peeked is :unrecoverable and scrub.unrecoverable == 0 { return false }
+          damage = damage.after_visit(peeked)
+        }
       }
       :write(_, _) | :read(_) | :flip(_, _) => {}  // There's no such address.
     }
   }
 
   true
+}
+
+// While a word is unrecoverable, for whatever reason, only a write or a flip of it changes its
+// bits.
+pub fn a_lost_word_is_left_alone(edit memory: Memory, watched: Size, event: Event) {
+  require watched < memory.size()
+
+  claim if (old memory).peek(watched) is :unrecoverable and not alters(event, watched) {
+    memory.stored(watched) == (old memory).stored(watched)
+  }
+
+  _ = apply(edit memory, event)
 }
 
 // Counts the scrubber's visits to one word, starting from any memory at any place in its pass. A
@@ -234,21 +257,21 @@ spec fn holds(word: Word, setting: u64, damage: Damage) -> Bool {
     :one(bit) => word == encode(setting).flipped(bit)
     :two(first, second) =>
       first != second and word == encode(setting).flipped(first).flipped(second)
-    :beyond => true
+    :beyond | :reported => true
   }
 }
 
 proof fn damage_decides(word: Word, setting: u64, damage: Damage) {
   require holds(word, setting, damage)
 
-  claim is_promised(word.decode(), setting, damage)
-  claim holds(magnets.repaired(word), setting, damage.after_visit())
+  claim damage is :reported or is_promised(word.decode(), setting, damage)
+  claim holds(magnets.repaired(word), setting, damage.after_visit(word.decode()))
 
   match damage {
     :intact => hamming.no_flip_is_clean(setting)
     :one(bit) => hamming.one_flip_is_corrected(setting, bit)
     :two(first, second) => hamming.two_flips_are_detected(setting, first, second)
-    :beyond => {}
+    :beyond | :reported => {}
   }
 }
 
@@ -260,7 +283,7 @@ proof fn flip_is_tracked(word: Word, setting: u64, damage: Damage, bit: Bit) {
   match damage {
     :one(first) => flips_cancel(encode(setting), first, first)
     :two(first, second) => flips_cancel(encode(setting), first, second)
-    :intact | :beyond => {}
+    :intact | :beyond | :reported => {}
   }
 }
 

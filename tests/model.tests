@@ -1,11 +1,13 @@
 // Compares the package with a model that has no check bits. It just remembers what was written to
-// each word, and which bits have flipped since.
+// each word, which bits have flipped since, and whether it has been reported.
 import magnets { Bit, Memory, Reading, Scrub, Stats }
 
-type Cell { setting: u64 = 0, flips: List<Bit> = [] }
+type Cell { setting: u64 = 0, flips: List<Bit> = [], is_reported: Bool = false }
 type Model { cells: List<Cell>, words_per_tick: Int, next: Int = 0, stats: Stats = Stats {} }
 
 fn Cell.reading(self) -> Reading {
+  if @is_reported { return :unrecoverable }
+
   match @flips.size {
     0 => :clean(@setting)
     1 => :corrected(@setting)
@@ -16,8 +18,10 @@ fn Cell.reading(self) -> Reading {
 fn Model.read(edit self, address: Int) -> Reading {
   edit cell = @cells[address]
   reading = cell.reading()
-  if cell.flips.size == 2 { @stats.unrecoverable_reads += 1 }
-  if cell.flips.size == 1 {
+  if reading is :unrecoverable {
+    cell.is_reported = true
+    @stats.unrecoverable_reads += 1
+  } else if cell.flips.size == 1 {
     cell.flips.clear()
     @stats.corrected_reads += 1
   }
@@ -29,8 +33,10 @@ fn Model.tick(edit self) -> Scrub {
   var scrub = Scrub { start: @next, end: @next, repaired: 0, unrecoverable: 0 }
   while scrub.end - scrub.start < @words_per_tick and scrub.end < @cells.size {
     edit cell = @cells[scrub.end]
-    if cell.flips.size == 2 { scrub.unrecoverable += 1 }
-    if cell.flips.size == 1 {
+    if cell.reading() is :unrecoverable {
+      cell.is_reported = true
+      scrub.unrecoverable += 1
+    } else if cell.flips.size == 1 {
       cell.flips.clear()
       scrub.repaired += 1
     }
@@ -45,15 +51,17 @@ fn Model.tick(edit self) -> Scrub {
   scrub
 }
 
-// Returns false, and does nothing, for a word's third flip, which is beyond the guarantee.
+// Returns false, and does nothing, for an unreported word's third flip, which is beyond the
+// guarantee.
 fn Model.flip(edit self, address: Int, bit: Bit) -> Bool {
+  is_reported = @cells[address].is_reported
   edit flips = @cells[address].flips
   if flips.find(bit) is some(at) {
     _ = flips.remove(at)
     return true
   }
 
-  if flips.size == 2 { return false }
+  if flips.size == 2 and not is_reported { return false }
   flips.push(bit)
   true
 }

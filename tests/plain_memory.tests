@@ -5,7 +5,14 @@ import random
 
 // A stored word: the setting from its lowest bit, and then the check bits.
 type Bits = [Bool; 72]
-type Plain { words: List<Bits>, words_per_tick: Int, cursor: Int = 0, stats: Stats = Stats {} }
+
+type Plain {
+  words: List<Bits>,
+  reported: Set<Int> = Set(),
+  words_per_tick: Int,
+  cursor: Int = 0,
+  stats: Stats = Stats {},
+}
 
 // Check bits 0 to 6 stand at the powers of two, and check bit 7 at 0.
 fn position_of(bit: Int) -> Int {
@@ -54,8 +61,22 @@ fn visit(edit bits: Bits) -> Reading {
   :unrecoverable
 }
 
-fn Plain.read(edit self, address: Int) -> Reading {
+fn Plain.write(edit self, address: Int, setting: u64) {
+  @words[address] = plain_encode(setting)
+  _ = @reported.swap_remove(address)
+}
+
+// A word that has been reported isn't looked at again.
+fn Plain.visit(edit self, address: Int) -> Reading {
+  if @reported.has(address) { return :unrecoverable }
+
   reading = visit(edit @words[address])
+  if reading is :unrecoverable { @reported.add(address) }
+  reading
+}
+
+fn Plain.read(edit self, address: Int) -> Reading {
+  reading = @visit(address)
   @stats.corrected_reads += Int(reading is :corrected(_))
   @stats.unrecoverable_reads += Int(reading is :unrecoverable)
   reading
@@ -65,7 +86,7 @@ fn Plain.tick(edit self) -> Scrub {
   end = min(@cursor + @words_per_tick, @words.size)
   var scrub = Scrub { start: @cursor, end, repaired: 0, unrecoverable: 0 }
   for address in @cursor..end {
-    reading = visit(edit @words[address])
+    reading = @visit(address)
     scrub.repaired += Int(reading is :corrected(_))
     scrub.unrecoverable += Int(reading is :unrecoverable)
   }
@@ -84,7 +105,7 @@ fn compare(size: Size, words_per_tick: Size, flips_below: Int, seed: u64) {
   for _ in 0..3 * size.ceil_div(words_per_tick) {
     (target, setting) = (rng.below(size), rng.next())
     memory.write(target, setting)
-    plain.words[target] = plain_encode(setting)
+    plain.write(target, setting)
 
     for _ in 0..rng.below(flips_below) {
       address = rng.below(size)

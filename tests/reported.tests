@@ -1,5 +1,5 @@
 // A word that a read or a tick has reported as unrecoverable stays so until it's written.
-import magnets { Memory, Scrub, Stats }
+import magnets { Bit, Memory, Scrub, Stats }
 
 // Word 3 has two flips, which nothing has seen yet.
 fn memory_with_a_lost_word() -> Memory {
@@ -63,4 +63,43 @@ test "a write ends the report of that word alone" {
   expect memory.tick() == Scrub { start: 0, end: 67, repaired: 2, unrecoverable: 2 }
   expect memory.read(63) == :unrecoverable and memory.read(64) == :clean(9)
   expect memory.read(65) == :clean(0) and memory.read(66) == :unrecoverable
+}
+
+type Several = Int where 1 <= it <= 70
+
+// Random flips seldom leave a word that looks clean, so this begins by putting the first two back.
+test "no flips hide a reported word, wherever it is in a memory or a tick" (
+  size: Several,
+  words_per_tick: Several,
+  pick: u8,
+  setting: u64,
+  later_flips: List<Bit>,
+) {
+  address = Int(pick) % size
+  var memory = Memory.new(size, words_per_tick)
+  memory.write(address, setting)
+  first_flips: List<Bit> = [5, 70]
+  for bit in first_flips { memory.flip(address, bit) }
+  if each(false, true) {
+    _ = memory.read(address)
+  } else {
+    expect_pass_finds_only(edit memory, address)
+  }
+
+  for bit in first_flips + later_flips {
+    memory.flip(address, bit)
+    expect memory.peek(address) == :unrecoverable
+    expect_pass_finds_only(edit memory, address)
+    expect memory.read(address) == :unrecoverable
+  }
+
+  memory.write(address, setting)
+  expect memory.read(address) == :clean(setting)
+}
+
+fn expect_pass_finds_only(edit memory: Memory, lost: Int) {
+  for _ in 0..memory.size().ceil_div(memory.words_per_tick) {
+    scrub = memory.tick()
+    expect scrub.repaired == 0 and scrub.unrecoverable == Int(scrub.start <= lost < scrub.end)
+  }
 }
