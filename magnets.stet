@@ -1,7 +1,8 @@
 // Memory for magnet settings that corrects a flipped bit, detects two, and scrubs itself.
 //
 // Each word is a 64-bit setting, stored with the 8 check bits of an extended Hamming code. Three or
-// more flips in one word are beyond the guarantee, and may be misread.
+// more flips that gather unseen in one word are beyond the guarantee, and may be misread. But once
+// a read or a tick has reported a word as unrecoverable, it stays so until it's written.
 
 pub module
 
@@ -11,6 +12,7 @@ part proofs/magnets
 
 import ./hamming { encode }
 import ./scan
+import ./words { Words }
 
 // The number of bits that are stored for each word, any of which may flip.
 pub const word_bits = hamming.word_bits
@@ -31,7 +33,7 @@ pub data Scrub {
   end: Size,
   // How many of those words had one flip, and are now clean.
   repaired: Size,
-  // How many have two flips. `peek` says which, and each needs a fresh setting.
+  // How many are unrecoverable. `peek` says which, and each needs a fresh setting.
   unrecoverable: Size,
 }
 
@@ -50,22 +52,27 @@ pub data Stats {
   passes: Int = 0,
 }
 
-// The settings and their check bits are in separate lists, so that a word takes 9 bytes, not 16.
 pub type Memory {
-  values: List<u64>,
-  checks: List<u8>,
+  words: Words,
   pub readonly words_per_tick: WordsPerTick,
   // Where the next tick starts.
   pub readonly cursor: Size = 0,
   pub readonly stats: Stats = Stats {},
-} where values.size == checks.size, cursor == 0 or cursor < values.size
+} where cursor == 0 or cursor < words.size()
   // Every pass is cut into the same ticks, so it takes as many wherever it's counted from.
   claim @cursor % @words_per_tick == 0
+  // Only a write ends a report.
+  claim every pub method except [write] {
+    every at in 0..@size() {
+      if (old self).is_reported(at) { @is_reported(at) }
+    }
+  }
 
 // Makes a memory of `size` words, each of which holds the setting 0. Nothing else here allocates.
 pub fn Memory.new(size: Size, words_per_tick: WordsPerTick = 8) -> Memory {
   claim result.size() == size and result.words_per_tick == words_per_tick and result.cursor == 0
   claim every address in 0..size { result.stored(address) == encode(0) }
+  claim every address in 0..size { not result.is_reported(address) }
   claim result.stats == Stats {
     corrected_reads: 0,
     unrecoverable_reads: 0,
@@ -77,40 +84,37 @@ pub fn Memory.new(size: Size, words_per_tick: WordsPerTick = 8) -> Memory {
   claim terminates
   claim never panics
 
-  blank = encode(0)
-  Memory {
-    values: List.filled(size, blank.value),
-    checks: List.filled(size, blank.check),
-    words_per_tick,
-  }
+  Memory { words: Words.new(size), words_per_tick }
 }
 
 // The number of words. Their addresses start at 0.
-pub fn Memory.size(self) -> Size { @values.size }
+pub fn Memory.size(self) -> Size { @words.size() }
 
 // `write`, `read`, `peek` and `tick` are inline so that a caller's loop gets their vector
 // instructions, and tests the processor once and not on every call.
 
-// Stores a setting with fresh check bits, whatever had happened to the word before.
+// Stores a setting with fresh check bits, whatever had happened to the word before. This ends any
+// report of it.
 pub inline fn Memory.write(edit self, address: Size, setting: u64) {
   require address < @size()
 
   claim @stored(address) == encode(setting) and @differs_only_at(old self, address)
+  claim not @is_reported(address)
   claim @stats == old @stats
   claim terminates
   claim never panics
   claim never allocates
 
-  @store(address, encode(setting))
+  @words.write(address, setting)
 }
 
 // Reads a setting. If one bit had flipped, this also repairs the word, so the next read is clean.
-// If two have, it leaves the word as it is.
+// If it's unrecoverable, this leaves its bits as they are, and it stays so until it's written.
 pub inline fn Memory.read(edit self, address: Size) -> Reading {
   require address < @size()
 
-  claim result == (old self).stored(address).decode()
-  claim @stored(address) == repaired((old self).stored(address))
+  claim result == (old self).reading(address)
+  claim @is_visited_at(old self, address)
   claim @differs_only_at(old self, address)
   claim @stats.adds_read(old @stats, result)
   claim terminates
@@ -124,27 +128,30 @@ pub inline fn Memory.read(edit self, address: Size) -> Reading {
       @write(address, setting)
       @stats.corrected_reads = add_to_count(@stats.corrected_reads, 1)
     }
-    :unrecoverable => @stats.unrecoverable_reads = add_to_count(@stats.unrecoverable_reads, 1)
+    :unrecoverable => {
+      @words.report(address)
+      @stats.unrecoverable_reads = add_to_count(@stats.unrecoverable_reads, 1)
+    }
   }
 
   reading
 }
 
-// Returns what `read` would, but repairs nothing and counts nothing.
+// Returns what `read` would, but repairs, reports and counts nothing.
 pub inline fn Memory.peek(self, address: Size) -> Reading {
   require address < @size()
 
-  claim result == @stored(address).decode()
+  claim result == @reading(address)
   claim terminates
   claim never panics
   claim never allocates
 
-  @word(address).decode()
+  @words.peek(address)
 }
 
 // Scrubs the next `words_per_tick` words, or those that are left before the end of the memory,
-// after which the next tick starts again at 0. It repairs each word that has one flip, and leaves
-// those with two as they are.
+// after which the next tick starts again at 0. It repairs each word that has one flip, and reports
+// each that's unrecoverable, whose bits it leaves as they are.
 pub inline fn Memory.tick(edit self) -> Scrub {
   claim result.start == old @cursor and result.end == min(result.start + @words_per_tick, @size())
   claim @cursor == if result.end == @size() { 0 } else { result.end }
@@ -156,19 +163,18 @@ pub inline fn Memory.tick(edit self) -> Scrub {
 
   // A lost setting is never passed in silence.
   claim every at in result.start..result.end {
-    if (old self).stored(at).decode() is :unrecoverable { result.unrecoverable > 0 }
+    if (old self).reading(at) is :unrecoverable { result.unrecoverable > 0 }
   }
 
   // Its work is bounded by what it looks at, and not just by what it changes. It checks blocks of
   // eight that start among its own words, and at most one more than it takes to cover them.
   claim scan.damage_in_block.calls.size <= @words_per_tick.ceil_div(8) + 1
-  claim before scan.damage_in_block(_, _, at) {
-    old @cursor <= at < old @cursor + old @words_per_tick
-  }
+  claim before scan.damage_in_block(_, at) { old @cursor <= at < old @cursor + old @words_per_tick }
 
-  // It only decodes a word by itself if that's damaged, or among the last seven of the memory.
-  claim Word.decode.calls.size <= @words_per_tick
-  claim Word.decode.calls.size
+  // It only looks at or decodes a word by itself if that's damaged, reported, or among the last
+  // seven of the memory.
+  claim max(Words.peek.calls.size, Word.decode.calls.size) <= @words_per_tick
+  claim max(Words.peek.calls.size, Word.decode.calls.size)
     <= result.repaired + result.unrecoverable + max(result.end - (@size() - 7), 0)
 
   claim terminates
@@ -180,11 +186,11 @@ pub inline fn Memory.tick(edit self) -> Scrub {
 
   // Most ticks find nothing, so they only run this first, short loop.
   var found = scan.Found {}
-  suspect = scan.skip_clean_blocks(@values, @checks, start, end)
+  suspect = scan.skip_clean_blocks(@words, start, end)
   proof lost_words_are_counted(self, start, end)
   proof skipped_words_add_nothing(self, start, min(suspect, end), end)
   if suspect < end {
-    found = scan.repair(edit @values, edit @checks, suspect, end)
+    found = scan.repair(edit @words, suspect, end)
     @stats.scrub_repairs = add_to_count(@stats.scrub_repairs, found.repaired)
     @stats.unrecoverable_visits = add_to_count(@stats.unrecoverable_visits, found.unrecoverable)
   }
@@ -199,30 +205,19 @@ pub inline fn Memory.tick(edit self) -> Scrub {
   Scrub { start, end, repaired: found.repaired, unrecoverable: found.unrecoverable }
 }
 
-// Flips one stored bit, as radiation would. Flipping the same bit again puts it back.
+// Flips one stored bit, as radiation would. Flipping the same bit again puts it back, but no flip
+// ends a report.
 pub fn Memory.flip(edit self, address: Size, bit: Bit) {
   require address < @size()
 
   claim @stored(address) == (old self).stored(address).flipped(bit)
+  claim @is_reported(address) == (old self).is_reported(address)
   claim @differs_only_at(old self, address) and @stats == old @stats
   claim terminates
   claim never panics
   claim never allocates
 
-  @store(address, @word(address).flipped(bit))
-}
-
-inline fn Memory.word(self, address: Size) -> Word {
-  require address < @size()
-
-  Word { value: @values[address], check: @checks[address] }
-}
-
-inline fn Memory.store(edit self, address: Size, word: Word) {
-  require address < @size()
-
-  @values[address] = word.value
-  @checks[address] = word.check
+  @words.flip(address, bit)
 }
 
 // A count grows by at most one for each word that's visited, so it would take centuries to
@@ -237,23 +232,44 @@ internal fn add_to_count(count: Int, more: Size) -> Int {
 pub type Word = hamming.Word
 
 // The 72 bits at an address.
-pub spec fn Memory.stored(self, address: Int) -> Word {
-  Word { value: @values.get(address) else 0, check: @checks.get(address) else 0 }
+pub spec fn Memory.stored(self, address: Int) -> Word { @words.stored(address) }
+
+// A read or a tick has found the word unrecoverable since it was last written.
+pub spec fn Memory.is_reported(self, address: Int) -> Bool { @words.is_reported(address) }
+
+// What a read or the scrubber would find at an address.
+pub spec fn Memory.reading(self, address: Int) -> Reading {
+  if @is_reported(address) { :unrecoverable } else { @stored(address).decode() }
 }
 
-// What a read or the scrubber leaves in place of a word.
+// A read or the scrubber has come to this word. It reported the word, or else repaired any flip.
+pub spec fn Memory.is_visited_at(self, before: Memory, address: Int) -> Bool {
+  if before.reading(address) is :unrecoverable {
+    @is_reported(address) and @stored(address) == before.stored(address)
+  } else {
+    not @is_reported(address) and @stored(address) == repaired(before.stored(address))
+  }
+}
+
+// Neither the word's bits nor its report have changed.
+pub spec fn Memory.is_same_at(self, before: Memory, address: Int) -> Bool {
+  @stored(address) == before.stored(address)
+    and @is_reported(address) == before.is_reported(address)
+}
+
+// What a read or the scrubber leaves in place of a word that hasn't been reported.
 pub spec fn repaired(word: Word) -> Word {
   if word.decode() is :corrected(setting) { encode(setting) } else { word }
 }
 
 // How many of the words in `start..end` would read as corrected.
 pub spec fn Memory.correctable_in(self, start: Int, end: Int) -> Int {
-  range_list(start, end).count(at => @stored(at).decode() is :corrected(_))
+  range_list(start, end).count(at => @reading(at) is :corrected(_))
 }
 
 // How many of them would read as unrecoverable.
 pub spec fn Memory.lost_in(self, start: Int, end: Int) -> Int {
-  range_list(start, end).count(at => @stored(at).decode() is :unrecoverable)
+  range_list(start, end).count(at => @reading(at) is :unrecoverable)
 }
 
 // These are the counts from before, with one more read.
@@ -279,12 +295,12 @@ pub spec fn Memory.differs_only_at(self, before: Memory, address: Int) -> Bool {
   @size() == before.size()
     and @words_per_tick == before.words_per_tick
     and @cursor == before.cursor
-    and every other in 0..@size() { other == address or @stored(other) == before.stored(other) }
+    and every other in 0..@size() { other == address or @is_same_at(before, other) }
 }
 
-// The words in `start..end` have been repaired, and the others are as they were.
+// The words in `start..end` have been repaired or reported, and the others are as they were.
 pub spec fn Memory.is_scrubbed_from(self, before: Memory, start: Int, end: Int) -> Bool {
   @size() == before.size() and @words_per_tick == before.words_per_tick and every at in 0..@size() {
-    @stored(at) == if start <= at < end { repaired(before.stored(at)) } else { before.stored(at) }
+    if start <= at < end { @is_visited_at(before, at) } else { @is_same_at(before, at) }
   }
 }

@@ -31,9 +31,9 @@ test "a word with two flips is unrecoverable until it's written" {
   memory.write(0, 1500)
   memory.flip(0, 3)
   memory.flip(0, each(4, 63, 64, 71))
-  damaged = memory.word(0)
+  damaged = memory.words.word(0)
   expect memory.read(0) == :unrecoverable and memory.read(0) == :unrecoverable
-  expect memory.word(0) == damaged
+  expect memory.words.word(0) == damaged
   expect memory.stats == Stats { unrecoverable_reads: 2 }
 
   memory.write(0, 1600)
@@ -85,10 +85,10 @@ test "the scrubber reports a word with two flips on each pass, and leaves it unt
   memory.write(1, 1500)
   memory.flip(1, 0)
   memory.flip(1, each(1, 63, 64, 71))
-  damaged = memory.word(1)
+  damaged = memory.words.word(1)
   for _ in 0..3 {
     expect memory.tick() == Scrub { start: 0, end: 3, repaired: 0, unrecoverable: 1 }
-    expect memory.word(1) == damaged
+    expect memory.words.word(1) == damaged
   }
 
   memory.write(1, 1600)
@@ -110,7 +110,7 @@ test "a word that goes from three flips back to two is unrecoverable" {
   expect memory.tick().unrecoverable == 1 and memory.read(0) == :unrecoverable
 }
 
-// SPEC.md allows this, and NOTES.md asks whether it should.
+// SPEC.md allows this, since nothing saw the word while it had two.
 test "the scrubber can turn three flips into a wrong setting that reads as clean" {
   var memory = memory_with_three_flips()
   expect memory.tick().repaired == 1 and memory.read(0) == :clean(1491)

@@ -55,6 +55,7 @@ pub fn reads_keep_the_promise(
   var memory = Memory.new(size, words_per_tick), setting: u64 = 0, damage = Damage.intact
   for event in events {
     invariant memory.size() == size and holds(memory.stored(watched), setting, damage)
+    invariant memory.is_reported(watched) == (damage is :reported)
 
     proof damage_decides(memory.stored(watched), setting, damage)
     peeked = memory.peek(watched)
@@ -151,6 +152,8 @@ pub fn no_flip_outlasts_a_pass(
   proof hamming.no_flip_is_clean(setting)
   proof hamming.one_flip_is_corrected(setting, bit)
   for at, event in events {
+    invariant events[..at].any(earlier => alters(earlier, watched))
+      or not memory.is_reported(watched)
     invariant events[..at].any(earlier => alters(earlier, watched))
       or memory.stored(watched) == encode(setting)
       or (memory.stored(watched) == encode(setting).flipped(bit)

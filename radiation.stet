@@ -25,6 +25,7 @@ pub fn Radiation.strike(edit self, edit memory: Memory) -> Hit uses nothing {
 
   claim result.address < memory.size()
   claim memory.stored(result.address) == (old memory).stored(result.address).flipped(result.bit)
+  claim memory.is_reported(result.address) == (old memory).is_reported(result.address)
   claim memory.differs_only_at(old memory, result.address) and memory.stats == (old memory).stats
   claim terminates
   claim never panics
@@ -96,6 +97,7 @@ pub spec fn is_struck_by(
     and after.stats == before.stats
     and every address in 0..after.size() {
       after.stored(address) == struck(before.stored(address), address, strikes)
+        and after.is_reported(address) == before.is_reported(address)
     }
 }
 

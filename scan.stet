@@ -7,6 +7,7 @@
 part proofs/scan
 
 import ./hamming { Word, byte_positions, encode }
+import ./words { Words, has_bit }
 
 const lanes = 8
 
@@ -40,26 +41,27 @@ const position_mask: u64 = byte_positions.load_le64(0) | 0x8787_8787_8787_8787
 // which is the byte's parity.
 const odd_position_mask: u64 = 0x80 << 56
 
-// Returns a bit for each of the eight words from `at` on, which is set if the word isn't clean.
-inline fn damage_in_block(values: [u64], checks: [u8], at: Size) -> u8 {
-  require values.size == checks.size, at + lanes <= values.size
+// Returns a bit for each of the eight words from `at` on, which is set if the word isn't clean. One
+// that has been reported never is.
+inline fn damage_in_block(words: Words, at: Size) -> u8 {
+  require at + lanes <= words.size()
 
-  claim every k in 0..lanes { has_bit(result, k) != is_clean(values, checks, at + k) }
+  claim every k in 0..lanes { has_bit(result, k) != is_clean(words, at + k) }
 
   var block = [u64(0); lanes], syndromes = [u64(0); lanes]
-  for k in 0..lanes { block[k] = values[at + k] }
+  for k in 0..lanes { block[k] = words.values[at + k] }
   summaries = summarize(block)
   for k in 0..lanes {
-    syndromes[k] = check_bits_from(summaries[k]) ^ u64(checks[at + k])
+    syndromes[k] = check_bits_from(summaries[k]) ^ u64(words.checks[at + k])
   }
 
   prove every k in 0..lanes {
-    ((syndromes[k] & 0xff) == 0) == is_clean(values, checks, at + k)
+    ((syndromes[k] & 0xff) == 0) == (words.stored(at + k).decode() is :clean(_))
   } by {
-    summaries_give_syndrome(Word { value: values[at + k], check: checks[at + k] })
+    summaries_give_syndrome(words.stored(at + k))
   }
 
-  nonzero_low_bytes(syndromes)
+  nonzero_low_bytes(syndromes) | words.reports_in_block(at)
 }
 
 // Returns a bit for each lane, which is set if the lane's lowest byte isn't zero.
@@ -99,16 +101,16 @@ inline fn check_bits_from(summaries: u64) -> u64 {
 // Passes over clean blocks from `start`, and returns where it stopped. If that's `end` or beyond,
 // there's nothing to repair. The last block may reach past `end`, so that a range of any length is
 // as quick as whole blocks are.
-pub inline fn skip_clean_blocks(values: [u64], checks: [u8], start: Size, end: Size) -> Size {
-  require values.size == checks.size, start <= end <= values.size
+pub inline fn skip_clean_blocks(words: Words, start: Size, end: Size) -> Size {
+  require start <= end <= words.size()
 
-  claim start <= result <= min(end + lanes, values.size)
-  claim every address in start..result { is_clean(values, checks, address) }
+  claim start <= result <= min(end + lanes, words.size())
+  claim every address in start..result { is_clean(words, address) }
 
   // It only stops short at a block that has a damaged word, or that the memory is too small to
   // fill. Stopping sooner would give the same answers, but slowly.
-  claim if result < end and result + lanes <= values.size {
-    any address in result..result + lanes { not is_clean(values, checks, address) }
+  claim if result < end and result + lanes <= words.size() {
+    any address in result..result + lanes { not is_clean(words, address) }
   }
 
   // It stops at the start of a block, and doesn't go on past the one that holds the end.
@@ -120,7 +122,7 @@ pub inline fn skip_clean_blocks(values: [u64], checks: [u8], start: Size, end: S
   claim terminates
 
   var at = start
-  while at + lanes <= values.size and damage_in_block(values, checks, at) == 0 {
+  while at + lanes <= words.size() and damage_in_block(words, at) == 0 {
     invariant lanes * damage_in_block.calls.size == at - start
 
     at += lanes
@@ -130,45 +132,48 @@ pub inline fn skip_clean_blocks(values: [u64], checks: [u8], start: Size, end: S
   at
 }
 
-// How many words had one flip, and how many have two.
+// How many words had one flip, and how many are unrecoverable.
 pub data Found { repaired: Size = 0, unrecoverable: Size = 0 }
 
-// Repairs each word in `start..end` that has one flip.
-pub simd fn repair(edit values: [u64], edit checks: [u8], start: Size, end: Size) -> Found {
-  require values.size == checks.size, start <= end <= values.size
+// Repairs each word in `start..end` that has one flip, and reports each that's unrecoverable.
+pub simd fn repair(edit words: Words, start: Size, end: Size) -> Found {
+  require start <= end <= words.size()
 
-  claim is_done(old values, old checks, values, checks, start, end)
-  claim result.counts(old values, old checks, start, end)
+  claim is_done(old words, words, start, end)
+  claim result.counts(old words, start, end)
   claim lanes * damage_in_block.calls.size < end - start + lanes
-  claim Word.decode.calls.size <= result.most_decoded(values.size, start, end)
+  claim max(Words.peek.calls.size, Word.decode.calls.size)
+    <= result.most_decoded(words.size(), start, end)
   claim terminates
 
   var found = Found {}
   for block in start..end by lanes {
-    invariant is_done(old values, old checks, values, checks, start, min(block, end))
-    invariant found.counts(old values, old checks, start, min(block, end))
+    invariant is_done(old words, words, start, min(block, end))
+    invariant found.counts(old words, start, min(block, end))
     invariant lanes * damage_in_block.calls.size <= block - start
-    invariant Word.decode.calls.size <= found.most_decoded(values.size, start, min(block, end))
+    invariant max(Words.peek.calls.size, Word.decode.calls.size)
+      <= found.most_decoded(words.size(), start, min(block, end))
 
     // The memory's last few words don't fill a block, so each of them is a suspect.
     var suspects: u8 = 0xff
-    if block + lanes <= values.size { suspects = damage_in_block(values, checks, block) }
+    if block + lanes <= words.size() { suspects = damage_in_block(words, block) }
 
     spec var next = block
     while suspects != 0 {
       invariant block <= next <= min(block + lanes, end)
-      invariant is_done(old values, old checks, values, checks, start, next)
-      invariant found.counts(old values, old checks, start, next)
-      invariant Word.decode.calls.size <= found.most_decoded(values.size, start, next)
+      invariant is_done(old words, words, start, next)
+      invariant found.counts(old words, start, next)
+      invariant max(Words.peek.calls.size, Word.decode.calls.size)
+        <= found.most_decoded(words.size(), start, next)
       invariant every at in next..block + lanes {
-        if has_bit(suspects, at - block) and block + lanes <= values.size {
-          not is_clean(old values, old checks, at)
+        if has_bit(suspects, at - block) and block + lanes <= words.size() {
+          not is_clean(old words, at)
         }
       }
 
       invariant every at in block..next { not has_bit(suspects, at - block) }
       invariant every at in next..min(block + lanes, end) {
-        has_bit(suspects, at - block) or is_clean(old values, old checks, at)
+        has_bit(suspects, at - block) or is_clean(old words, at)
       }
 
       decreases suspects
@@ -176,40 +181,36 @@ pub simd fn repair(edit values: [u64], edit checks: [u8], start: Size, end: Size
       proof lowest_bit_comes_first(suspects)
       address = block + suspects.trailing_zeros()
       if address >= end { break }
-      proof clean_end_adds_nothing(old values, old checks, start, next, address)
+      proof clean_end_adds_nothing(old words, start, next, address)
       suspects &= suspects - 1
       spec next = address + 1
-      match Word { value: values[address], check: checks[address] }.decode() {
+      match words.peek(address) {
         :clean(_) => {}
         :corrected(setting) => {
-          word = encode(setting)
-          (values[address], checks[address]) = (word.value, word.check)
+          words.write(address, setting)
           found.repaired += 1
         }
-        :unrecoverable => found.unrecoverable += 1
+        :unrecoverable => {
+          words.report(address)
+          found.unrecoverable += 1
+        }
       }
     }
 
-    proof clean_end_adds_nothing(old values, old checks, start, next, min(block + lanes, end))
+    proof clean_end_adds_nothing(old words, start, next, min(block + lanes, end))
   }
 
   found
 }
 
-pub spec fn word_at(values: [u64], checks: [u8], address: Int) -> Word {
-  Word { value: values.get(address) else 0, check: checks.get(address) else 0 }
+pub spec fn is_clean(words: Words, address: Int) -> Bool { words.reading(address) is :clean(_) }
+
+pub spec fn correctable_in(words: Words, start: Int, end: Int) -> Int {
+  range_list(start, end).count(at => words.reading(at) is :corrected(_))
 }
 
-pub spec fn is_clean(values: [u64], checks: [u8], address: Int) -> Bool {
-  word_at(values, checks, address).decode() is :clean(_)
-}
-
-pub spec fn correctable_in(values: [u64], checks: [u8], start: Int, end: Int) -> Int {
-  range_list(start, end).count(at => word_at(values, checks, at).decode() is :corrected(_))
-}
-
-pub spec fn lost_in(values: [u64], checks: [u8], start: Int, end: Int) -> Int {
-  range_list(start, end).count(at => word_at(values, checks, at).decode() is :unrecoverable)
+pub spec fn lost_in(words: Words, start: Int, end: Int) -> Int {
+  range_list(start, end).count(at => words.reading(at) is :unrecoverable)
 }
 
 // A word is only decoded by itself if it's damaged, or too near the memory's end to start a block.
@@ -218,32 +219,23 @@ pub spec fn Found.most_decoded(self, size: Int, start: Int, end: Int) -> Int {
 }
 
 // These are exactly the numbers of damaged words in `start..end`.
-pub spec fn Found.counts(self, values: [u64], checks: [u8], start: Int, end: Int) -> Bool {
-  @repaired == correctable_in(values, checks, start, end)
-    and @unrecoverable == lost_in(values, checks, start, end)
+pub spec fn Found.counts(self, words: Words, start: Int, end: Int) -> Bool {
+  @repaired == correctable_in(words, start, end)
+    and @unrecoverable == lost_in(words, start, end)
     and @repaired + @unrecoverable <= end - start
 }
 
-// The words in `start..end` have been repaired, and the others are as they were.
-pub spec fn is_done(
-  old_values: [u64],
-  old_checks: [u8],
-  values: [u64],
-  checks: [u8],
-  start: Int,
-  end: Int,
-) -> Bool {
-  every at in 0..values.size {
-    before = word_at(old_values, old_checks, at)
-    after = word_at(values, checks, at)
+// The words in `start..end` have been repaired or reported, and the others are as they were.
+pub spec fn is_done(before: Words, after: Words, start: Int, end: Int) -> Bool {
+  after.size() == before.size() and every at in 0..after.size() {
     if start <= at < end {
-      match before.decode() {
-        :clean(_) => after == before
-        :corrected(setting) => after == encode(setting)
-        :unrecoverable => after == before
+      match before.reading(at) {
+        :clean(_) => after.is_same_at(before, at)
+        :corrected(setting) => after.stored(at) == encode(setting) and not after.is_reported(at)
+        :unrecoverable => after.stored(at) == before.stored(at) and after.is_reported(at)
       }
     } else {
-      after == before
+      after.is_same_at(before, at)
     }
   }
 }

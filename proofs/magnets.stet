@@ -5,23 +5,21 @@ part of magnets
 // What the scanner counts after the clean words is all that there is to count.
 proof fn skipped_words_add_nothing(memory: Memory, start: Int, suspect: Int, end: Int) {
   require start <= suspect <= end
-  require every at in start..suspect { scan.is_clean(memory.values, memory.checks, at) }
+  require every at in start..suspect { scan.is_clean(memory.words, at) }
 
-  claim memory.correctable_in(start, end)
-    == scan.correctable_in(memory.values, memory.checks, suspect, end)
-  claim memory.lost_in(start, end) == scan.lost_in(memory.values, memory.checks, suspect, end)
+  claim memory.correctable_in(start, end) == scan.correctable_in(memory.words, suspect, end)
+  claim memory.lost_in(start, end) == scan.lost_in(memory.words, suspect, end)
 
   // The memory and the scanner count alike, and the scanner's counts can leave out clean words.
   counts_agree(memory, start, end)
-  scan.clean_start_adds_nothing(memory.values, memory.checks, start, suspect, end)
+  scan.clean_start_adds_nothing(memory.words, start, suspect, end)
 }
 
 proof fn counts_agree(memory: Memory, start: Int, end: Int) {
   decreases max(end - start, 0)
 
-  claim memory.correctable_in(start, end)
-    == scan.correctable_in(memory.values, memory.checks, start, end)
-  claim memory.lost_in(start, end) == scan.lost_in(memory.values, memory.checks, start, end)
+  claim memory.correctable_in(start, end) == scan.correctable_in(memory.words, start, end)
+  claim memory.lost_in(start, end) == scan.lost_in(memory.words, start, end)
 
   // By induction, which is much quicker than the search that finds this unaided.
   if start < end { counts_agree(memory, start, end - 1) }
@@ -29,6 +27,6 @@ proof fn counts_agree(memory: Memory, start: Int, end: Int) {
 
 proof fn lost_words_are_counted(memory: Memory, start: Int, end: Int) {
   claim every at in start..end {
-    if memory.stored(at).decode() is :unrecoverable { memory.lost_in(start, end) > 0 }
+    if memory.reading(at) is :unrecoverable { memory.lost_in(start, end) > 0 }
   }
 }

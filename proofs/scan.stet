@@ -36,8 +36,6 @@ proof fn low_bytes_cancel(sum: u64, check: u8) {
   claim (((sum ^ u64(check)) & 0xff) == 0) == (u8.wrap(sum) == check) by bits
 }
 
-spec fn has_bit(mask: u8, k: Int) -> Bool { 0 <= k < lanes and ((mask >> k) & 1) == 1 }
-
 proof fn lowest_bit_comes_first(mask: u8) {
   require mask != 0
 
@@ -51,31 +49,25 @@ proof fn lowest_bit_comes_first(mask: u8) {
   }
 }
 
-proof fn clean_end_adds_nothing(values: [u64], checks: [u8], start: Int, middle: Int, end: Int) {
-  require start <= middle <= end, every at in middle..end { is_clean(values, checks, at) }
+proof fn clean_end_adds_nothing(words: Words, start: Int, middle: Int, end: Int) {
+  require start <= middle <= end, every at in middle..end { is_clean(words, at) }
 
-  claim correctable_in(values, checks, start, end) == correctable_in(values, checks, start, middle)
-  claim lost_in(values, checks, start, end) == lost_in(values, checks, start, middle)
+  claim correctable_in(words, start, end) == correctable_in(words, start, middle)
+  claim lost_in(words, start, end) == lost_in(words, start, middle)
 }
 
-pub proof fn clean_start_adds_nothing(
-  values: [u64],
-  checks: [u8],
-  start: Int,
-  middle: Int,
-  end: Int,
-) {
-  require start <= middle <= end, every at in start..middle { is_clean(values, checks, at) }
+pub proof fn clean_start_adds_nothing(words: Words, start: Int, middle: Int, end: Int) {
+  require start <= middle <= end, every at in start..middle { is_clean(words, at) }
 
   decreases end - middle
 
-  claim correctable_in(values, checks, start, end) == correctable_in(values, checks, middle, end)
-  claim lost_in(values, checks, start, end) == lost_in(values, checks, middle, end)
+  claim correctable_in(words, start, end) == correctable_in(words, middle, end)
+  claim lost_in(words, start, end) == lost_in(words, middle, end)
 
   // By induction on the words after the clean ones.
   if middle == end {
-    clean_end_adds_nothing(values, checks, start, start, end)
+    clean_end_adds_nothing(words, start, start, end)
   } else {
-    clean_start_adds_nothing(values, checks, start, middle, end - 1)
+    clean_start_adds_nothing(words, start, middle, end - 1)
   }
 }
