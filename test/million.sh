@@ -9,3 +9,7 @@ timeout 30 tmp/bench
 stet build bench/control.stet -o tmp/control
 timeout 60 tmp/control > tmp/control.out
 diff tests/control.out tmp/control.out
+
+# No word that was reported comes back, however many are left unwritten. This checks itself too.
+stet build tests/unattended.stet -o tmp/unattended
+timeout 60 tmp/unattended

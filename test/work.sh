@@ -2,7 +2,7 @@
 # Counts the instructions that a tick runs, which unlike its time is the same on every run. The
 # claims limit the blocks and words that a tick checks, and this catches work of any other kind.
 #
-# The limits are about half as much again as the code for AVX2 takes, which is what valgrind runs.
+# The limits leave some room above what the code for AVX2 takes, which is what valgrind runs.
 set -e
 if ! command -v valgrind > /dev/null || ! grep -qw avx2 /proc/cpuinfo; then
   echo "Counting a tick's instructions needs valgrind and AVX2." > "${SKIP_FILE:-/dev/stderr}"
@@ -33,6 +33,9 @@ while read -r flips words_per_tick limit; do
     pass=$((size / words_per_tick))
     check 0 50
     check $((pass - 1)) "$pass"
+
+    # By the second pass, every word with two flips has been reported.
+    if [ "$flips" -eq 2 ]; then check "$pass" $((pass + 50)); fi
   done
 done <<'END'
 0 1 165

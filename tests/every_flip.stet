@@ -45,6 +45,8 @@ fn check_reads(cells: [Cell]) {
     if memory.read(address) != cell.reading() { panic("{cell} was misread") }
     if memory.read(address) != cell.reading_after_a_visit() { panic("a read mishandled {cell}") }
   }
+
+  check_reports_stand(edit memory, cells)
 }
 
 fn check_pass(cells: [Cell], words_per_tick: Size) {
@@ -64,6 +66,30 @@ fn check_pass(cells: [Cell], words_per_tick: Size) {
 
   for address, cell in cells {
     if memory.peek(address) != cell.reading_after_a_visit() { panic("a tick mishandled {cell}") }
+  }
+
+  check_reports_stand(edit memory, cells)
+}
+
+// Every word has had a visit. This puts back each lost word's flips, one at a time, so that it
+// looks correctable and then clean.
+fn check_reports_stand(edit memory: Memory, cells: [Cell]) {
+  for is_first in [true, false] {
+    for address, cell in cells {
+      if cell.damage is :two(first, second) {
+        memory.flip(address, if is_first { first } else { second })
+      }
+    }
+
+    for _ in 0..cells.size.ceil_div(memory.words_per_tick) {
+      scrub = memory.tick()
+      lost = cells[scrub.start..scrub.end].count(cell => cell.damage is :two(_, _))
+      if scrub.repaired != 0 or scrub.unrecoverable != lost { panic("a later tick gave {scrub}") }
+    }
+
+    for address, cell in cells {
+      if memory.read(address) != cell.reading_after_a_visit() { panic("{cell} was later misread") }
+    }
   }
 }
 
