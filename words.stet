@@ -3,6 +3,8 @@
 // Later flips can make a lost word's bits look correctable, or even clean, so the record is kept
 // apart from them, where no flip reaches it.
 
+part proofs/words
+
 import ./hamming { Bit, Reading, Word, encode }
 
 // The settings and their check bits are in separate lists, so that a word takes 9 bytes, not 16.
@@ -12,7 +14,10 @@ pub type Words {
   // A bit for each word, from each byte's lowest. The last byte may be spare, so that any eight
   // words' bits can be loaded as two bytes.
   reports: List<u8>,
+  // How many are set. It's usually 0, and then the bits needn't be fetched from memory.
+  report_count: Size = 0,
 } where values.size == checks.size, reports.size == values.size / 8 + 1
+  claim @report_count == bits_set(@reports, @values.size)
 
 // Makes `size` words that hold 0.
 pub fn Words.new(size: Size) -> Words {
@@ -48,8 +53,11 @@ pub inline fn Words.write(edit self, address: Size, setting: u64) {
 
   @store(address, encode(setting))
 
-  // Without this test, each write in a row would wait for the last one's store to the same byte.
-  if @has_report(address) { @reports[address / 8] &= ~bit_masks[address % 8] }
+  if @has_report(address) {
+    @reports[address / 8] &= ~bit_masks[address % 8]
+    proof one_more_bit(@reports, old @reports, address, @values.size)
+    @report_count -= 1
+  }
 }
 
 pub inline fn Words.report(edit self, address: Size) {
@@ -58,7 +66,11 @@ pub inline fn Words.report(edit self, address: Size) {
   claim @stored(address) == (old self).stored(address) and @is_reported(address)
   claim @differs_only_at(old self, address)
 
-  @reports[address / 8] |= bit_masks[address % 8]
+  if not @has_report(address) {
+    @reports[address / 8] |= bit_masks[address % 8]
+    proof one_more_bit(old @reports, @reports, address, @values.size)
+    @report_count += 1
+  }
 }
 
 pub inline fn Words.flip(edit self, address: Size, bit: Bit) {
@@ -72,6 +84,9 @@ pub inline fn Words.reports_in_block(self, at: Size) -> u8 {
   require at + 8 <= @size()
 
   claim every k in 0..8 { has_bit(result, k) == @is_reported(at + k) }
+
+  proof each_bit_is_counted(@reports, @values.size)
+  if @report_count == 0 { return 0 }
 
   eight_bits_from(@reports.load_le16(at / 8), at % 8)
 }
@@ -89,7 +104,7 @@ inline fn Words.has_report(self, address: Size) -> Bool {
 
   claim result == @is_reported(address)
 
-  (@reports[address / 8] & bit_masks[address % 8]) != 0
+  @report_count != 0 and (@reports[address / 8] & bit_masks[address % 8]) != 0
 }
 
 // These stand in for shifts by an address, which would make the compiler unroll a caller's loops.
@@ -114,20 +129,8 @@ pub spec fn Words.stored(self, address: Int) -> Word {
   Word { value: @values.get(address) else 0, check: @checks.get(address) else 0 }
 }
 
-pub spec fn Words.is_reported(self, address: Int) -> Bool {
-  has_bit(@reports.get(address / 8) else 0, address % 8)
-}
+pub spec fn Words.is_reported(self, address: Int) -> Bool { is_set(@reports, address) }
 
-pub spec fn Words.reading(self, address: Int) -> Reading {
-  if @is_reported(address) { :unrecoverable } else { @stored(address).decode() }
-}
+spec fn is_set(bytes: [u8], at: Int) -> Bool { has_bit(bytes.get(at / 8) else 0, at % 8) }
 
-pub spec fn Words.is_same_at(self, before: Words, address: Int) -> Bool {
-  @stored(address) == before.stored(address)
-    and @is_reported(address) == before.is_reported(address)
-}
-
-pub spec fn Words.differs_only_at(self, before: Words, address: Int) -> Bool {
-  @size() == before.size()
-    and every other in 0..@size() { other == address or @is_same_at(before, other) }
-}
+spec fn bits_set(bytes: [u8], end: Int) -> Int { range_list(0, end).count(at => is_set(bytes, at)) }
