@@ -1,6 +1,10 @@
 # magnets
 
-Self-correcting memory for a simulated accelerator's magnet settings. Each word is a 64-bit setting, stored with the 8 check bits of an extended Hamming (72, 64) code. One flipped bit is corrected and two are detected. On each tick, a scrubber repairs the next few words before a second flip can join the first. **Three or more flips in one word may be misread,** and the scrubber may then store a wrong setting that reads as clean.
+Self-correcting memory for a simulated accelerator's magnet settings. Each word is a 64-bit setting, stored with the 8 check bits of an extended Hamming (72, 64) code. One flipped bit is corrected and two are detected. On each tick, a scrubber repairs the next few words before a second flip can join the first.
+
+A word is *reported* when a read returns `:unrecoverable` for it, or a tick counts it as unrecoverable. It then stays unrecoverable until you write it, whatever flips follow, even ones that put its bits back. There are two limits:
+- **Three or more flips that gather in a word before it's reported may be misread,** and a read or the scrubber may then store a wrong setting that reads as clean.
+- **Radiation reaches only each word's 72 bits,** and not the record of what was reported.
 
 ## Using it
 Add the package to your program with `stet add PATH/TO/THIS/FOLDER lab/magnets`.
@@ -30,10 +34,10 @@ fn main() {
 
 | Call | What it does |
 |-|-|
-| `Memory.new(size, words_per_tick)` | Makes `size` words that hold 0, at 9 bytes each. `words_per_tick` is 8 if it's left out. |
-| `write(address, setting)` | Stores a u64. For an F64, store `x.bits()`. |
+| `Memory.new(size, words_per_tick)` | Makes `size` words that hold 0, at 9 bytes and a bit each. `words_per_tick` is 8 if it's left out. |
+| `write(address, setting)` | Stores a u64, and ends any report of that word. For an F64, store `x.bits()`. |
 | `read(address)` | Returns `:clean(setting)`, `:corrected(setting)` or `:unrecoverable`, and repairs a word that it corrected. |
-| `peek(address)` | Returns the same, but repairs nothing and counts nothing. |
+| `peek(address)` | Returns the same, but repairs, reports and counts nothing. |
 | `tick()` | Scrubs the next words. Returns their range, and how many were repaired or are unrecoverable. `peek` in that range finds the ones to rewrite. |
 | `stats` | Counts corrected and unrecoverable reads, the scrubber's repairs, its visits to unrecoverable words, and its passes. |
 | `flip(address, bit)` | Flips one bit. 0 to 63 are the setting's, and 64 to 71 are the check bits. |
@@ -46,18 +50,21 @@ demo/main.stet is a control program that rewrites lost settings, and compares sc
     stet build demo/main.stet -o tmp/demo && tmp/demo
 
 ## Speed
-The benchmarks are built in the same way. These times are for one x86-64 core with AVX-512, on a shared machine whose speed drifts.
+The benchmarks are built in the same way. These times are for one x86-64 core with AVX-512, on a shared machine whose speed drifts. Each is the best of seven runs.
 
-bench/control.stet is a control program that scrubs a million words 300 times over under radiation, with three reads and a write at scattered addresses before each tick. It takes 1.2 s at 8 words a tick and 0.3 s at 64, mostly waiting for memory. It uses 9 MB, nearly all of which is the words themselves.
+bench/control.stet is a control program that scrubs a million words 300 times over under radiation, with three reads and a write at scattered addresses before each tick. It takes 1.2 s at 8 words a tick and 0.35 s at 64, mostly waiting for memory. It uses 9 MB, nearly all of which is the words themselves.
 
 bench/main.stet makes 50 passes over a million words:
 
 | Job | A word | 50 passes |
 |-|-|-|
-| Read or write, in order | 1.3 ns | 0.06 s |
-| Scrub 8 or more words a tick, with 1 in 1,000 flipped | 0.5 ns | 0.03 s |
-| Scrub 1 word a tick | 4 ns | 0.2 s |
-| Scrub with a flip in every word | 7 ns | 0.4 s |
+| Read, in order | 1.3 ns | 0.07 s |
+| Write, in order | 1.6 ns | 0.08 s |
+| Scrub 8 or more words a tick, with 1 in 1,000 flipped | 0.6 ns | 0.03 s |
+| Scrub 1 word a tick | 4.4 ns | 0.2 s |
+| Scrub with a flip in every word | 9 ns | 0.4 s |
+
+While any reported word is waiting to be written, every call also has to check the record of reports. Reads and writes then take up to 40% longer (1.8 ns and 2 ns in order), and ticks up to about 20%.
 
 With only AVX2, expect up to about twice those times. The scrubber checks eight words at once, so it's fastest when `words_per_tick` is a multiple of 8.
 
@@ -66,14 +73,15 @@ The system may not supply a new memory's pages until they're first used. If the 
 Reads, writes and ticks are inlined, which can make the function that calls them vector code. There the compiler unrolls any loop of a fixed length whose counter is used in a shift, so two nested loops over `0..64` that write `(1 << a) | (1 << b)` take 25 s to build. To avoid that, put such patterns in a list first, as in `List.filled_by(64, bit => u64(1) << bit)`. Passing a counter to `flip` is fine.
 
 ## What's proved
-- **Reads.** Through any history of writes, reads, ticks and flips, a word with no flip reads as clean and a word with one as corrected, both with the setting that was last written. A word with two reads as unrecoverable. A third flip ends the promise for that word until it's next written (proved.stet).
-- **Lost words.** Reads and ticks leave every bit of a word with two flips as it is.
-- **Other words.** A write, a read or a flip changes no other word, and doesn't move the scrubber.
-- **A tick** starts where the last one ended, covers `words_per_tick` words or what's left of the pass, repairs every single flip among them, changes nothing else in the stored words, and ends. It reports exactly how many of them it repaired, and how many are unrecoverable.
-- **A pass.** From any place, `size / words_per_tick` ticks, rounded up, visit each word exactly once, whatever writes, reads and flips come between them. A word with one flip is clean again by then, with its setting, unless it's written or flipped again meanwhile (proved.stet).
-- **A tick's work.** It checks at most one more block of eight words than it takes to cover `words_per_tick`. Each block starts within that many words of the tick's start, so it may look at up to seven words past its own. It decodes at most `words_per_tick` words singly, and no more than it found damaged, apart from the memory's last seven. The quick scan only hands over to that slower work at a block that has a damaged word, or at those last words. This counts the checks, and not instructions or time.
+- **Reads.** Through any history of writes, reads, ticks and flips, a word that hasn't been reported reads as clean if it has no flip and as corrected if it has one, both with the setting that was last written. With two it reads as unrecoverable. A third flip before it's reported ends the promise for that word until it's reported or written. Peeks say the same (proved.stet).
+- **Reports.** Through any such history, every read and peek of a reported word says unrecoverable until it's next written (proved.stet). Every tick that visits it counts it as unrecoverable, and never as repaired.
+- **Lost words.** Reads and ticks leave every bit of an unrecoverable word as it is, whether it has two flips or was reported earlier.
+- **Other words.** A write, a read or a flip changes no other word, nor whether that's reported, and doesn't move the scrubber.
+- **A tick** starts where the last one ended, covers `words_per_tick` words or what's left of the pass, repairs every single flip in those that haven't been reported, changes nothing else in the stored words, and ends. It reports exactly how many of them it repaired, and how many are unrecoverable.
+- **A pass.** From any place, `size / words_per_tick` ticks, rounded up, visit each word exactly once, whatever writes, reads and flips come between them. An unreported word with one flip is clean again by then, with its setting, unless it's written or flipped again meanwhile (proved.stet).
+- **A tick's work.** It checks at most one more block of eight words than it takes to cover `words_per_tick`. Each block starts within that many words of the tick's start, so it may look at up to seven words past its own. It decodes at most `words_per_tick` words singly, and no more than it found damaged, apart from the memory's last seven. The quick scan only hands over to that slower work at a block that has a damaged word, or at those last words. A reported word counts as damaged, and the bounds hold however many there are. This counts the checks, and not instructions or time.
 - **The counts** in `stats` start at 0. A read adds just what it returned, and a tick just what it reported and any pass that it finished. Writes, flips and radiation leave them alone.
-- **Radiation.** A strike flips just the bit that it names. An exposure returns the number of strikes that it made, and flips just the bits that those named. Neither moves the scrubber, or uses a clock or the system's random numbers. How many strikes come, and where they fall, is only tested.
+- **Radiation.** A strike flips just the bit that it names. An exposure returns the number of strikes that it made, and flips just the bits that those named. Neither makes or ends a report, moves the scrubber, or uses a clock or the system's random numbers. How many strikes come, and where they fall, is only tested.
 - **No allocation.** Writes, reads, peeks, flips, ticks, strikes and exposures never allocate.
 - **No refusals.** No call panics, except for the mistakes below, for want of memory, or if a count passes 2^63 - 1 (proved.stet).
 - **No hangs.** Making a memory ends, and so does every write, read, peek, flip, tick and strike.
@@ -81,11 +89,11 @@ Reads, writes and ticks are inlined, which can make the function that calls them
 The proofs are about the source, and trust the compiler and Stet's `random`. That an exposure ends isn't proved, and it takes time in proportion to its mean.
 
 ## What's only tested
-- What three or more flips read as, against a plain memory (tests/plain_memory.tests).
+- What three or more flips in an unreported word read as, against a plain memory (tests/plain_memory.tests).
 - That radiation is repeatable whatever the memory holds, is even and Poisson-distributed, and makes the same strikes as a plain version.
-- That the machine code gives the right answers with AVX-512, with only AVX2, and with neither. test/processors.py runs each version on every single and double flip, and on the control benchmark. It needs Python, objdump and x86-64 Linux, and is reported as skipped on a machine that can't run all three. Nothing tests a build for arm64.
+- That the machine code gives the right answers with AVX-512, with only AVX2, and with neither. test/processors.py runs each version on every single and double flip, on reported words whose bits flip back, and on the control benchmark. It needs Python, objdump and x86-64 Linux, and is reported as skipped on a machine that can't run all three. Nothing tests a build for arm64.
 - That a tick does no other work to speak of. test/work.sh limits the instructions in a tick of the AVX2 version, equally for 6,400 words and 256,000. It's skipped without valgrind.
-- That a million words are scrubbed 50 times over in seconds (test/million.sh).
+- That a million words are scrubbed 50 times over in seconds, and that no reported word comes back in 300 passes of the built program (test/million.sh).
 - That passing loop counters to a call doesn't make the compiler copy out the caller's loops (test/callers.py and test/three_flips.sh).
 
 ## What's checked at run time
