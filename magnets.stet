@@ -173,8 +173,8 @@ pub inline fn Memory.tick(edit self) -> Scrub {
 
   // It only looks at or decodes a word by itself if that's damaged, reported, or among the last
   // seven of the memory.
-  claim max(Words.peek.calls.size, Word.decode.calls.size) <= @words_per_tick
-  claim max(Words.peek.calls.size, Word.decode.calls.size)
+  claim max(Words.inspect.calls.size, Word.decode.calls.size) <= @words_per_tick
+  claim max(Words.inspect.calls.size, Word.decode.calls.size)
     <= result.repaired + result.unrecoverable + max(result.end - (@size() - 7), 0)
 
   claim terminates

@@ -142,7 +142,7 @@ pub simd fn repair(edit words: Words, start: Size, end: Size) -> Found {
   claim is_done(old words, words, start, end)
   claim result.counts(old words, start, end)
   claim lanes * damage_in_block.calls.size < end - start + lanes
-  claim max(Words.peek.calls.size, Word.decode.calls.size)
+  claim max(Words.inspect.calls.size, Word.decode.calls.size)
     <= result.most_decoded(words.size(), start, end)
   claim terminates
 
@@ -151,7 +151,7 @@ pub simd fn repair(edit words: Words, start: Size, end: Size) -> Found {
     invariant is_done(old words, words, start, min(block, end))
     invariant found.counts(old words, start, min(block, end))
     invariant lanes * damage_in_block.calls.size <= block - start
-    invariant max(Words.peek.calls.size, Word.decode.calls.size)
+    invariant max(Words.inspect.calls.size, Word.decode.calls.size)
       <= found.most_decoded(words.size(), start, min(block, end))
 
     // The memory's last few words don't fill a block, so each of them is a suspect.
@@ -163,7 +163,7 @@ pub simd fn repair(edit words: Words, start: Size, end: Size) -> Found {
       invariant block <= next <= min(block + lanes, end)
       invariant is_done(old words, words, start, next)
       invariant found.counts(old words, start, next)
-      invariant max(Words.peek.calls.size, Word.decode.calls.size)
+      invariant max(Words.inspect.calls.size, Word.decode.calls.size)
         <= found.most_decoded(words.size(), start, next)
       invariant every at in next..block + lanes {
         if has_bit(suspects, at - block) and block + lanes <= words.size() {
@@ -184,16 +184,13 @@ pub simd fn repair(edit words: Words, start: Size, end: Size) -> Found {
       proof clean_end_adds_nothing(old words, start, next, address)
       suspects &= suspects - 1
       spec next = address + 1
-      match words.peek(address) {
+      match words.inspect(address) {
         :clean(_) => {}
         :corrected(setting) => {
           words.write(address, setting)
           found.repaired += 1
         }
-        :unrecoverable => {
-          words.report(address)
-          found.unrecoverable += 1
-        }
+        :unrecoverable => found.unrecoverable += 1
       }
     }
 

@@ -15,7 +15,7 @@ pub type Words {
   // words' bits can be loaded as two bytes.
   reports: List<u8>,
   // How many are set. It's usually 0, and then the bits needn't be fetched from memory.
-  report_count: Size = 0,
+  report_count: Int = 0,
 } where values.size == checks.size, reports.size == values.size / 8 + 1
   claim @report_count == bits_set(@reports, @values.size)
 
@@ -41,7 +41,7 @@ pub inline fn Words.peek(self, address: Size) -> Reading {
 
   claim result == @reading(address)
 
-  if @has_report(address) { :unrecoverable } else { @word(address).decode() }
+  if @report_count != 0 and @has_report(address) { :unrecoverable } else { @word(address).decode() }
 }
 
 // Stores a setting with fresh check bits, and ends any report of the word.
@@ -53,11 +53,27 @@ pub inline fn Words.write(edit self, address: Size, setting: u64) {
 
   @store(address, encode(setting))
 
-  if @has_report(address) {
+  if @report_count != 0 and @has_report(address) {
     @reports[address / 8] &= ~bit_masks[address % 8]
     proof one_more_bit(@reports, old @reports, address, @values.size)
     @report_count -= 1
   }
+}
+
+// Returns what `peek` would, and reports the word if it's unrecoverable. This always fetches the
+// word's bit, which is quicker than `peek` and then `report` for a word that's known to be damaged.
+pub inline fn Words.inspect(edit self, address: Size) -> Reading {
+  require address < @size()
+
+  claim result == (old self).reading(address)
+    and @is_reported(address) == (result is :unrecoverable)
+  claim @stored(address) == (old self).stored(address) and @differs_only_at(old self, address)
+
+  if @has_report(address) { return :unrecoverable }
+
+  reading = @word(address).decode()
+  if reading is :unrecoverable { @report(address) }
+  reading
 }
 
 pub inline fn Words.report(edit self, address: Size) {
@@ -104,7 +120,7 @@ inline fn Words.has_report(self, address: Size) -> Bool {
 
   claim result == @is_reported(address)
 
-  @report_count != 0 and (@reports[address / 8] & bit_masks[address % 8]) != 0
+  (@reports[address / 8] & bit_masks[address % 8]) != 0
 }
 
 // These stand in for shifts by an address, which would make the compiler unroll a caller's loops.
