@@ -52,19 +52,19 @@ demo/main.stet is a control program that rewrites lost settings, and compares sc
 ## Speed
 The benchmarks are built in the same way. These times are for one x86-64 core with AVX-512, on a shared machine whose speed drifts. Each is the best of seven runs.
 
-bench/control.stet is a control program that scrubs a million words 300 times over under radiation, with three reads and a write at scattered addresses before each tick. It takes 1.2 s at 8 words a tick and 0.35 s at 64, mostly waiting for memory. It uses 9 MB, nearly all of which is the words themselves.
+bench/control.stet is a control program that scrubs a million words 300 times over under radiation, with three reads and a write at scattered addresses before each tick. It takes 1.0 s at 8 words a tick and 0.3 s at 64, mostly waiting for memory. It uses 9 MB, nearly all of which is the words themselves.
 
 bench/main.stet makes 50 passes over a million words:
 
 | Job | A word | 50 passes |
 |-|-|-|
-| Read, in order | 1.3 ns | 0.07 s |
-| Write, in order | 1.6 ns | 0.08 s |
+| Read, in order | 1.2 ns | 0.06 s |
+| Write, in order | 1.4 ns | 0.07 s |
 | Scrub 8 or more words a tick, with 1 in 1,000 flipped | 0.6 ns | 0.03 s |
-| Scrub 1 word a tick | 4.4 ns | 0.2 s |
+| Scrub 1 word a tick | 4 ns | 0.2 s |
 | Scrub with a flip in every word | 9 ns | 0.4 s |
 
-While any reported word is waiting to be written, every call also has to check the record of reports. Reads and writes then take up to 40% longer (1.8 ns and 2 ns in order), and ticks up to about 20%.
+While any reported word is waiting to be written, reads, writes and ticks also have to check the record of reports. Reads and writes then take up to 40% longer, and ticks up to about 20%.
 
 With only AVX2, expect up to about twice those times. The scrubber checks eight words at once, so it's fastest when `words_per_tick` is a multiple of 8.
 
