@@ -8,8 +8,11 @@ None.
 3. Once a read or a tick has told me that a word is unrecoverable, I'm never given a number for it until I write it, whatever flips follow. Neither the scrubber nor a read touches such a word, or one with two flips. Writing any setting makes it good again.
 4. Nothing that I do to one word changes another, and scrubbing never changes a setting.
 5. The scrubber reaches every word in turn, and repairs every single flip that it passes in a word that hasn't been reported.
-6. However many words are lost, a tick's work is bounded by the number of words that I chose, and reads, writes and ticks allocate nothing.
+6. However many words are lost, a tick's work is bounded by the number of words that I chose, and reads, writes, ticks and my questions about waiting words allocate nothing. The limit on a tick doesn't grow with the memory's size.
 7. The same seed gives me the same flips.
+8. The counts of waiting words, and a walk through them, give exactly the words that have been reported and not written since, with none missed, none extra and none twice.
+9. Each loss is counted once, by the read or the tick that first reports it. Losses minus restorations is always the number waiting.
+10. Asking about waiting words never changes a word, a report, the statistics or the scrubber's place.
 
 ## Other rules
 - A tick never wraps around, so the last one of a pass may be short. A pass takes `size / words_per_tick` ticks, rounded up. An empty memory finishes a pass on every tick.
@@ -17,4 +20,5 @@ None.
 - "Allocate nothing" means the heap, and not the pages that the system supplies as a new memory is first used.
 - An exposure's mean has no upper limit. A strike takes about 20 ns, so a mean such as 1e18 in effect hangs.
 - Reads, writes and ticks stay inlined, since their speed is worth the slow builds that README.md describes.
-- `stats` counts sightings and not words: an unrecoverable word counts again at each read and each pass until it's written. A flip that's overwritten before anything sees it isn't counted.
+- Apart from losses and restorations, `stats` counts sightings and not words: an unrecoverable word counts again at each read and each pass until it's written. A flip that's overwritten before anything sees it isn't counted.
+- An empty range that lies past the memory's end, such as 17 to 17 in 16 words, is outside the memory, and panics.
