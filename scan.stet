@@ -7,7 +7,8 @@
 part proofs/scan
 
 import ./hamming { Word, byte_positions, encode }
-import ./words { Words, has_bit }
+import ./reports { has_bit }
+import ./words { Words }
 
 const lanes = 8
 
@@ -61,7 +62,7 @@ inline fn damage_in_block(words: Words, at: Size) -> u8 {
     summaries_give_syndrome(words.stored(at + k))
   }
 
-  nonzero_low_bytes(syndromes) | words.reports_in_block(at)
+  nonzero_low_bytes(syndromes) | words.reports.in_block(at)
 }
 
 // Returns a bit for each lane, which is set if the lane's lowest byte isn't zero.
