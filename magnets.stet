@@ -2,7 +2,8 @@
 //
 // Each word is a 64-bit setting, stored with the 8 check bits of an extended Hamming code. Three or
 // more flips that gather unseen in one word are beyond the guarantee, and may be misread. But once
-// a read or a tick has reported a word as unrecoverable, it stays so until it's written.
+// a read or a tick has reported a word as unrecoverable, it stays so until it's written. For that
+// time, the word is *waiting*.
 
 pub module
 
@@ -35,6 +36,8 @@ pub data Scrub {
   repaired: Size,
   // How many are unrecoverable. `peek` says which, and each needs a fresh setting.
   unrecoverable: Size,
+  // How many of the unrecoverable ones weren't waiting before this tick.
+  new: Size = 0,
 }
 
 // What has been found since the memory was made.
@@ -50,6 +53,10 @@ pub data Stats {
   unrecoverable_visits: Int = 0,
   // Times that the scrubber has reached the end of the memory.
   passes: Int = 0,
+  // Times that a word began to wait. One that's lost again after a write counts again.
+  losses: Int = 0,
+  // Writes that ended a wait.
+  restorations: Int = 0,
 }
 
 pub type Memory {
@@ -61,6 +68,8 @@ pub type Memory {
 } where cursor == 0 or cursor < words.size()
   // Every pass is cut into the same ticks, so it takes as many wherever it's counted from.
   claim @cursor % @words_per_tick == 0
+  // Every loss has either been restored or is still waiting.
+  claim @stats.losses - @stats.restorations == @words.reports.count
   // Only a write ends a report.
   claim every pub method except [write] {
     every at in 0..@size() {
@@ -79,6 +88,8 @@ pub fn Memory.new(size: Size, words_per_tick: WordsPerTick = 8) -> Memory {
     scrub_repairs: 0,
     unrecoverable_visits: 0,
     passes: 0,
+    losses: 0,
+    restorations: 0,
   }
 
   claim terminates
@@ -100,12 +111,12 @@ pub inline fn Memory.write(edit self, address: Size, setting: u64) {
 
   claim @stored(address) == encode(setting) and @differs_only_at(old self, address)
   claim not @is_reported(address)
-  claim @stats == old @stats
+  claim @stats.adds_write(old @stats, was_waiting: (old self).is_reported(address))
   claim terminates
   claim never panics
   claim never allocates
 
-  @words.write(address, setting)
+  if @words.write(address, setting) { @stats.restorations += 1 }
 }
 
 // Reads a setting. If one bit had flipped, this also repairs the word, so the next read is clean.
@@ -116,7 +127,7 @@ pub inline fn Memory.read(edit self, address: Size) -> Reading {
   claim result == (old self).reading(address)
   claim @is_visited_at(old self, address)
   claim @differs_only_at(old self, address)
-  claim @stats.adds_read(old @stats, result)
+  claim @stats.adds_read(old @stats, result, was_waiting: (old self).is_reported(address))
   claim terminates
   claim never panics except [add_to_count]
   claim never allocates
@@ -125,11 +136,11 @@ pub inline fn Memory.read(edit self, address: Size) -> Reading {
   match reading {
     :clean(_) => {}
     :corrected(setting) => {
-      @write(address, setting)
+      @words.repair(address, setting)
       @stats.corrected_reads = add_to_count(@stats.corrected_reads, 1)
     }
     :unrecoverable => {
-      @words.report(address)
+      if @words.report(address) { @stats.losses = add_to_count(@stats.losses, 1) }
       @stats.unrecoverable_reads = add_to_count(@stats.unrecoverable_reads, 1)
     }
   }
@@ -159,6 +170,7 @@ pub inline fn Memory.tick(edit self) -> Scrub {
 
   claim result.repaired == (old self).correctable_in(result.start, result.end)
   claim result.unrecoverable == (old self).lost_in(result.start, result.end)
+  claim result.new == (old self).unreported_lost_in(result.start, result.end)
   claim @stats.adds_tick(old @stats, result, ends_pass: result.end == @size())
 
   // A lost setting is never passed in silence.
@@ -185,12 +197,15 @@ pub inline fn Memory.tick(edit self) -> Scrub {
   end = min(start + @words_per_tick, @size())
 
   // Most ticks find nothing, so they only run this first, short loop.
-  var found = scan.Found {}
+  var found = scan.Found {}, new: Size = 0
   suspect = scan.skip_clean_blocks(@words, start, end)
   proof lost_words_are_counted(self, start, end)
   proof skipped_words_add_nothing(self, start, min(suspect, end), end)
   if suspect < end {
+    waiting_before = @words.reports.count
     found = scan.repair(edit @words, suspect, end)
+    new = @words.reports.count - waiting_before
+    @stats.losses = add_to_count(@stats.losses, new)
     @stats.scrub_repairs = add_to_count(@stats.scrub_repairs, found.repaired)
     @stats.unrecoverable_visits = add_to_count(@stats.unrecoverable_visits, found.unrecoverable)
   }
@@ -202,7 +217,19 @@ pub inline fn Memory.tick(edit self) -> Scrub {
     @cursor = end
   }
 
-  Scrub { start, end, repaired: found.repaired, unrecoverable: found.unrecoverable }
+  Scrub { start, end, repaired: found.repaired, unrecoverable: found.unrecoverable, new }
+}
+
+// How many words are waiting: a read or a tick has reported them, and they haven't been written
+// since. A damaged word that nothing has reported isn't waiting, whatever a peek says of it.
+pub fn Memory.waiting(self) -> Size {
+  claim result == @reported_in(0, @size())
+  claim result == @stats.losses - @stats.restorations
+  claim terminates
+  claim never panics
+  claim never allocates
+
+  @words.reports.count
 }
 
 // Flips one stored bit, as radiation would. Flipping the same bit again puts it back, but no flip
@@ -272,13 +299,31 @@ pub spec fn Memory.lost_in(self, start: Int, end: Int) -> Int {
   range_list(start, end).count(at => @reading(at) is :unrecoverable)
 }
 
+// How many of those haven't been reported.
+pub spec fn Memory.unreported_lost_in(self, start: Int, end: Int) -> Int {
+  range_list(start, end).count(at => @reading(at) is :unrecoverable and not @is_reported(at))
+}
+
+// How many of the words in `start..end` have been reported, and not written since.
+pub spec fn Memory.reported_in(self, start: Int, end: Int) -> Int {
+  range_list(start, end).count(at => @is_reported(at))
+}
+
+// These are the counts from before, with one more write.
+pub spec fn Stats.adds_write(self, before: Stats, was_waiting: Bool) -> Bool {
+  self == Stats { ..before, restorations: @restorations }
+    and @restorations == before.restorations + Int(was_waiting)
+}
+
 // These are the counts from before, with one more read.
-pub spec fn Stats.adds_read(self, before: Stats, reading: Reading) -> Bool {
+pub spec fn Stats.adds_read(self, before: Stats, reading: Reading, was_waiting: Bool) -> Bool {
   @corrected_reads == before.corrected_reads + Int(reading is :corrected(_))
     and @unrecoverable_reads == before.unrecoverable_reads + Int(reading is :unrecoverable)
     and @scrub_repairs == before.scrub_repairs
     and @unrecoverable_visits == before.unrecoverable_visits
     and @passes == before.passes
+    and @losses == before.losses + Int(reading is :unrecoverable and not was_waiting)
+    and @restorations == before.restorations
 }
 
 // These are the counts from before, with one more tick.
@@ -288,6 +333,8 @@ pub spec fn Stats.adds_tick(self, before: Stats, scrub: Scrub, ends_pass: Bool) 
     and @scrub_repairs == before.scrub_repairs + scrub.repaired
     and @unrecoverable_visits == before.unrecoverable_visits + scrub.unrecoverable
     and @passes == before.passes + Int(ends_pass)
+    and @losses == before.losses + scrub.new
+    and @restorations == before.restorations
 }
 
 // The other words are as they were, and so is the scrubber's schedule.

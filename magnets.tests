@@ -34,7 +34,7 @@ test "a word with two flips is unrecoverable until it's written" {
   damaged = memory.words.word(0)
   expect memory.read(0) == :unrecoverable and memory.read(0) == :unrecoverable
   expect memory.words.word(0) == damaged
-  expect memory.stats == Stats { unrecoverable_reads: 2 }
+  expect memory.stats == Stats { unrecoverable_reads: 2, losses: 1 }
 
   memory.write(0, 1600)
   expect memory.read(0) == :clean(1600)
@@ -86,14 +86,14 @@ test "the scrubber reports a word with two flips on each pass, and leaves it unt
   memory.flip(1, 0)
   memory.flip(1, each(1, 63, 64, 71))
   damaged = memory.words.word(1)
-  for _ in 0..3 {
-    expect memory.tick() == Scrub { start: 0, end: 3, repaired: 0, unrecoverable: 1 }
+  for new in [1, 0, 0] {
+    expect memory.tick() == Scrub { start: 0, end: 3, repaired: 0, unrecoverable: 1, new }
     expect memory.words.word(1) == damaged
   }
 
   memory.write(1, 1600)
   expect memory.tick().unrecoverable == 0
-  expect memory.stats == Stats { unrecoverable_visits: 3, passes: 4 }
+  expect memory.stats == Stats { unrecoverable_visits: 3, passes: 4, losses: 1, restorations: 1 }
 }
 
 fn memory_with_three_flips() -> Memory {

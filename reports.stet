@@ -27,28 +27,34 @@ pub inline fn Reports.has(self, address: Size) -> Bool {
   (@bits[address / 8] & bit_masks[address % 8]) != 0
 }
 
-pub inline fn Reports.add(edit self, address: Size) {
+// Returns false if the address was already there.
+pub inline fn Reports.add(edit self, address: Size) -> Bool {
   require address < @size
 
   claim @holds(address) and @differs_only_at(old self, address)
+  claim result == not (old self).holds(address) and @count == old @count + Int(result)
 
-  if not @has(address) {
-    @bits[address / 8] |= bit_masks[address % 8]
-    proof one_more_bit(old @bits, @bits, address, @size)
-    @count += 1
-  }
+  if @has(address) { return false }
+
+  @bits[address / 8] |= bit_masks[address % 8]
+  proof one_more_bit(old @bits, @bits, address, @size)
+  @count += 1
+  true
 }
 
-pub inline fn Reports.remove(edit self, address: Size) {
+// Returns false if the address wasn't there.
+pub inline fn Reports.remove(edit self, address: Size) -> Bool {
   require address < @size
 
   claim not @holds(address) and @differs_only_at(old self, address)
+  claim result == (old self).holds(address) and @count == old @count - Int(result)
 
-  if @count != 0 and @has(address) {
-    @bits[address / 8] &= ~bit_masks[address % 8]
-    proof one_more_bit(@bits, old @bits, address, @size)
-    @count -= 1
-  }
+  if @count == 0 or not @has(address) { return false }
+
+  @bits[address / 8] &= ~bit_masks[address % 8]
+  proof one_more_bit(@bits, old @bits, address, @size)
+  @count -= 1
+  true
 }
 
 // Returns a bit for each of the eight addresses from `at` on, which is set if it has been reported.

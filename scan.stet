@@ -188,7 +188,7 @@ pub simd fn repair(edit words: Words, start: Size, end: Size) -> Found {
       match words.inspect(address) {
         :clean(_) => {}
         :corrected(setting) => {
-          words.write(address, setting)
+          words.repair(address, setting)
           found.repaired += 1
         }
         :unrecoverable => found.unrecoverable += 1

@@ -28,7 +28,7 @@ fn Cell.reading(self) -> hamming.Reading {
 
 fn words_of(settings: [u64]) -> Words {
   var words = Words.new(settings.size)
-  for at, setting in settings { words.write(at, setting) }
+  for at, setting in settings { _ = words.write(at, setting) }
   words
 }
 
@@ -38,7 +38,7 @@ test "a block is clean only with the right check bits, for every byte in every p
     for contents in 0..256 {
       lane = contents % lanes
       var words = Words.new(lanes)
-      words.write(lane, u64(contents) << (8 * byte))
+      _ = words.write(lane, u64(contents) << (8 * byte))
       expect damage_in_block(words, 0) == 0
       words.flip(lane, 64 + byte)
       expect damage_in_block(words, 0) == u8(1) << lane
@@ -56,13 +56,13 @@ test "the same flip in every word of a block doesn't cancel out" (value: u64, bi
 test "a report shows in just the blocks that hold its word, wherever they start" {
   var words = Words.new(each(8, 23, 24, 25))
   for reported in 0..words.size() {
-    words.report(reported)
+    _ = words.report(reported)
     for at in 0..=words.size() - lanes {
       expected = if at <= reported < at + lanes { u8(1) << (reported - at) } else { 0 }
       expect damage_in_block(words, at) == expected
     }
 
-    words.write(reported, 0)
+    _ = words.write(reported, 0)
   }
 }
 
@@ -91,7 +91,7 @@ test "it finds and repairs what a plain loop does" (
   for pick in reports {
     at = Int(pick) % cells.size
     cells[at].is_reported = true
-    words.report(at)
+    _ = words.report(at)
   }
 
   start = Int(a) % (cells.size + 1)

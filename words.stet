@@ -44,15 +44,23 @@ pub inline fn Words.peek(self, address: Size) -> Reading {
   }
 }
 
-// Stores a setting with fresh check bits, and ends any report of the word.
-pub inline fn Words.write(edit self, address: Size, setting: u64) {
+// Stores a setting with fresh check bits, and ends any report of the word. Returns whether there
+// was one.
+pub inline fn Words.write(edit self, address: Size, setting: u64) -> Bool {
   require address < @size()
 
   claim @stored(address) == encode(setting) and not @is_reported(address)
   claim @differs_only_at(old self, address)
 
-  @store(address, encode(setting))
+  @repair(address, setting)
   @reports.remove(address)
+}
+
+// Stores a setting with fresh check bits, and leaves the reports alone.
+pub inline fn Words.repair(edit self, address: Size, setting: u64) {
+  require address < @size()
+
+  @store(address, encode(setting))
 }
 
 // Returns what `peek` would, and reports the word if it's unrecoverable. This always fetches the
@@ -67,11 +75,12 @@ pub inline fn Words.inspect(edit self, address: Size) -> Reading {
   if @reports.has(address) { return :unrecoverable }
 
   reading = @word(address).decode()
-  if reading is :unrecoverable { @report(address) }
+  if reading is :unrecoverable { _ = @report(address) }
   reading
 }
 
-pub inline fn Words.report(edit self, address: Size) {
+// Returns false if the word had been reported already.
+pub inline fn Words.report(edit self, address: Size) -> Bool {
   require address < @size()
 
   claim @stored(address) == (old self).stored(address) and @is_reported(address)

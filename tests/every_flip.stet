@@ -57,7 +57,7 @@ fn check_pass(cells: [Cell], words_per_tick: Size) {
     repaired = cells[start..end].count(cell => cell.damage is :one(_))
     unrecoverable = cells[start..end].count(cell => cell.damage is :two(_, _))
     scrub = memory.tick()
-    if scrub != Scrub { start, end, repaired, unrecoverable } {
+    if scrub != Scrub { start, end, repaired, unrecoverable, new: unrecoverable } {
       panic("a tick gave {scrub} for {cells[start..end]}")
     }
 
@@ -84,7 +84,9 @@ fn check_reports_stand(edit memory: Memory, cells: [Cell]) {
     for _ in 0..cells.size.ceil_div(memory.words_per_tick) {
       scrub = memory.tick()
       lost = cells[scrub.start..scrub.end].count(cell => cell.damage is :two(_, _))
-      if scrub.repaired != 0 or scrub.unrecoverable != lost { panic("a later tick gave {scrub}") }
+      if scrub.repaired != 0 or scrub.unrecoverable != lost or scrub.new != 0 {
+        panic("a later tick gave {scrub}")
+      }
     }
 
     for address, cell in cells {

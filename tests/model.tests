@@ -15,10 +15,16 @@ fn Cell.reading(self) -> Reading {
   }
 }
 
+fn Model.write(edit self, address: Int, setting: u64) {
+  if @cells[address].is_reported { @stats.restorations += 1 }
+  @cells[address] = Cell { setting }
+}
+
 fn Model.read(edit self, address: Int) -> Reading {
   edit cell = @cells[address]
   reading = cell.reading()
   if reading is :unrecoverable {
+    if not cell.is_reported { @stats.losses += 1 }
     cell.is_reported = true
     @stats.unrecoverable_reads += 1
   } else if cell.flips.size == 1 {
@@ -34,6 +40,7 @@ fn Model.tick(edit self) -> Scrub {
   while scrub.end - scrub.start < @words_per_tick and scrub.end < @cells.size {
     edit cell = @cells[scrub.end]
     if cell.reading() is :unrecoverable {
+      if not cell.is_reported { scrub.new += 1 }
       cell.is_reported = true
       scrub.unrecoverable += 1
     } else if cell.flips.size == 1 {
@@ -47,6 +54,7 @@ fn Model.tick(edit self) -> Scrub {
   @next = scrub.end % @cells.size
   @stats.scrub_repairs += scrub.repaired
   @stats.unrecoverable_visits += scrub.unrecoverable
+  @stats.losses += scrub.new
   if @next == 0 { @stats.passes += 1 }
   scrub
 }
@@ -77,7 +85,7 @@ test "the memory agrees with the model" (size: Small, words_per_tick: Small, ste
     match step {
       :write(pick, setting) => {
         memory.write(Int(pick) % size, setting)
-        model.cells[Int(pick) % size] = Cell { setting }
+        model.write(Int(pick) % size, setting)
       }
       :read(pick) => expect memory.read(Int(pick) % size) == model.read(Int(pick) % size)
       :flip(pick, bit) => flip_both(edit memory, edit model, Int(pick) % size, bit)
@@ -89,6 +97,7 @@ test "the memory agrees with the model" (size: Small, words_per_tick: Small, ste
 
     for address, cell in model.cells { expect memory.peek(address) == cell.reading() }
     expect memory.stats == model.stats
+    expect memory.waiting() == model.cells.count(cell => cell.is_reported)
   }
 }
 

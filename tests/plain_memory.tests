@@ -63,6 +63,7 @@ fn visit(edit bits: Bits) -> Reading {
 
 fn Plain.write(edit self, address: Int, setting: u64) {
   @words[address] = plain_encode(setting)
+  @stats.restorations += Int(@reported.has(address))
   _ = @reported.swap_remove(address)
 }
 
@@ -71,7 +72,11 @@ fn Plain.visit(edit self, address: Int) -> Reading {
   if @reported.has(address) { return :unrecoverable }
 
   reading = visit(edit @words[address])
-  if reading is :unrecoverable { @reported.add(address) }
+  if reading is :unrecoverable {
+    @reported.add(address)
+    @stats.losses += 1
+  }
+
   reading
 }
 
@@ -86,9 +91,11 @@ fn Plain.tick(edit self) -> Scrub {
   end = min(@cursor + @words_per_tick, @words.size)
   var scrub = Scrub { start: @cursor, end, repaired: 0, unrecoverable: 0 }
   for address in @cursor..end {
+    was_waiting = @reported.has(address)
     reading = @visit(address)
     scrub.repaired += Int(reading is :corrected(_))
     scrub.unrecoverable += Int(reading is :unrecoverable)
+    scrub.new += Int(reading is :unrecoverable and not was_waiting)
   }
 
   @cursor = end % @words.size
@@ -117,6 +124,7 @@ fn compare(size: Size, words_per_tick: Size, flips_below: Int, seed: u64) {
     source = rng.below(size)
     expect memory.read(source) == plain.read(source)
     expect memory.tick() == plain.tick()
+    expect memory.waiting() == plain.reported.size
   }
 
   for address in 0..size { expect memory.read(address) == plain.read(address) }

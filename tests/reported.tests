@@ -15,7 +15,7 @@ test "a word that a read reported stays unrecoverable after a third flip, until 
   memory.flip(3, 2)
   expect memory.tick() == Scrub { start: 0, end: 8, repaired: 0, unrecoverable: 1 }
   expect memory.read(3) == :unrecoverable
-  expect memory.stats == Stats { unrecoverable_reads: 2, unrecoverable_visits: 1 }
+  expect memory.stats == Stats { unrecoverable_reads: 2, unrecoverable_visits: 1, losses: 1 }
 
   memory.write(3, 1500)
   expect memory.read(3) == :clean(1500)
@@ -25,7 +25,7 @@ test "a word that a read reported stays unrecoverable after a third flip, until 
 
 test "a word that a tick reported stays unrecoverable when four flips make it look clean" {
   var memory = memory_with_a_lost_word()
-  expect memory.tick() == Scrub { start: 0, end: 8, repaired: 0, unrecoverable: 1 }
+  expect memory.tick() == Scrub { start: 0, end: 8, repaired: 0, unrecoverable: 1, new: 1 }
   for bit in [2, 3] { memory.flip(3, bit) }
   expect memory.peek(3) == :unrecoverable
   expect memory.tick() == Scrub { start: 8, end: 16, repaired: 0, unrecoverable: 0 }
@@ -57,7 +57,7 @@ test "a write ends the report of that word alone" {
     for bit in [0, 1] { memory.flip(address, bit) }
   }
 
-  expect memory.tick() == Scrub { start: 0, end: 67, repaired: 0, unrecoverable: 3 }
+  expect memory.tick() == Scrub { start: 0, end: 67, repaired: 0, unrecoverable: 3, new: 3 }
   memory.write(64, 9)
   for address in 63..67 { memory.flip(address, 2) }
   expect memory.tick() == Scrub { start: 0, end: 67, repaired: 2, unrecoverable: 2 }
