@@ -232,6 +232,18 @@ pub fn Memory.waiting(self) -> Size {
   @words.reports.count
 }
 
+// How many of the words in `start..end` are waiting.
+pub fn Memory.waiting_in(self, start: Size, end: Size) -> Size {
+  require start <= end <= @size()
+
+  claim result == @reported_in(start, end)
+  claim terminates
+  claim never panics
+  claim never allocates
+
+  @words.reports.count_in(start, end)
+}
+
 // Flips one stored bit, as radiation would. Flipping the same bit again puts it back, but no flip
 // ends a report.
 pub fn Memory.flip(edit self, address: Size, bit: Bit) {

@@ -1,6 +1,15 @@
 // The set of addresses whose words have been reported as unrecoverable, and not written since.
+//
+// It keeps a count for each group of addresses, in groups of three sizes, so that a question about
+// a range can take a whole group at a time. A tree that deepened as the memory grew would make a
+// tick's work grow too, so a larger memory just has more large groups.
 
 part proofs/reports
+
+// The addresses in a group. Each size divides the next, and the small one is whole bytes of bits.
+const small_span = 64
+const medium_span = 32 * small_span
+const large_span = 32 * medium_span
 
 pub type Reports {
   // The number of addresses, reported or not.
@@ -10,13 +19,24 @@ pub type Reports {
   bits: List<u8>,
   // How many are set. It's usually 0, and then the bits needn't be fetched from memory.
   pub readonly count: Size = 0,
-} where bits.size == size / 8 + 1
-  claim @count == bits_set(@bits, @size)
+  // How many are set in each group. Together these take just over half a bit an address.
+  small: Tally<small_span>,
+  medium: Tally<medium_span>,
+  large: Tally<large_span>,
+} where bits.size == size / 8 + 1, small.fits(size), medium.fits(size), large.fits(size)
+  claim @count == bits_set(@bits, 0, @size)
+  claim @small.is_tally_of(@bits) and @medium.is_tally_of(@bits) and @large.is_tally_of(@bits)
 
 pub fn Reports.new(size: Size) -> Reports {
   claim result.size == size and every at in 0..size { not result.holds(at) }
 
-  Reports { size, bits: List.filled(size / 8 + 1, u8(0)) }
+  Reports {
+    size,
+    bits: List.filled(size / 8 + 1, u8(0)),
+    small: Tally.new(size),
+    medium: Tally.new(size),
+    large: Tally.new(size),
+  }
 }
 
 pub inline fn Reports.has(self, address: Size) -> Bool {
@@ -37,8 +57,11 @@ pub inline fn Reports.add(edit self, address: Size) -> Bool {
   if @has(address) { return false }
 
   @bits[address / 8] |= bit_masks[address % 8]
-  proof one_more_bit(old @bits, @bits, address, @size)
+  proof one_more_bit(old @bits, @bits, address, 0, @size)
   @count += 1
+  @small.add(address)
+  @medium.add(address)
+  @large.add(address)
   true
 }
 
@@ -52,9 +75,46 @@ pub inline fn Reports.remove(edit self, address: Size) -> Bool {
   if @count == 0 or not @has(address) { return false }
 
   @bits[address / 8] &= ~bit_masks[address % 8]
-  proof one_more_bit(@bits, old @bits, address, @size)
+  proof one_more_bit(@bits, old @bits, address, 0, @size)
   @count -= 1
+  @small.remove(address)
+  @medium.remove(address)
+  @large.remove(address)
   true
+}
+
+pub fn Reports.count_in(self, start: Size, end: Size) -> Size {
+  require start <= end <= @size
+
+  claim result == bits_set(@bits, start, end)
+
+  if @count == 0 { return 0 }
+
+  @large.between(start, end) + @earlier_in_large_group(end) - @earlier_in_large_group(start)
+}
+
+// Counts the reports from the start of an address's large group up to the address.
+fn Reports.earlier_in_large_group(self, address: Size) -> Int {
+  require address <= @size
+
+  claim result == bits_set(@bits, group_start(address, large_span), address)
+
+  @medium.between(group_start(address, large_span), address)
+    + @small.between(group_start(address, medium_span), address)
+    + @earlier_in_small_group(address)
+}
+
+fn Reports.earlier_in_small_group(self, address: Size) -> Int {
+  require address <= @size
+
+  claim result == bits_set(@bits, group_start(address, small_span), address)
+
+  var count = 0
+  for byte in group_start(address, small_span) / 8..address / 8 {
+    count += @bits[byte].count_ones()
+  }
+
+  count + (@bits[address / 8] & (bit_masks[address % 8] - 1)).count_ones()
 }
 
 // Returns a bit for each of the eight addresses from `at` on, which is set if it has been reported.
@@ -80,6 +140,37 @@ inline fn eight_bits_from(bits: u16, first: Size) -> u8 {
 // These stand in for shifts by an address, which would make the compiler unroll a caller's loops.
 const bit_masks: [u8; 8] = [1, 2, 4, 8, 16, 32, 64, 128]
 
+// How many addresses have been reported in each group of `span`.
+type Tally<span> { counts: List<u32> }
+
+// The last group may be spare, so that the end of any range is in one.
+fn Tally.new(size: Size) -> Tally<span> { Tally { counts: List.filled(size / span + 1, u32(0)) } }
+
+fn Tally.fits(self, size: Size) -> Bool { @counts.size == size / span + 1 }
+
+inline fn Tally.add(edit self, address: Size) { @counts[address / span] += 1 }
+
+inline fn Tally.remove(edit self, address: Size) { @counts[address / span] -= 1 }
+
+// Counts the reports from the start of one address's group to the start of another's.
+inline fn Tally.between(self, start: Size, end: Size) -> Int {
+  var count = 0
+  for group in start / span..end / span { count += @counts[group] }
+  count
+}
+
+inline fn group_start(address: Size, span: Size) -> Size {
+  require span > 0
+
+  address / span * span
+}
+
+spec fn Tally.is_tally_of(self, bytes: [u8]) -> Bool {
+  every group in 0..@counts.size {
+    @counts[group] == bits_set(bytes, group * span, (group + 1) * span)
+  }
+}
+
 pub spec fn has_bit(mask: u8, k: Int) -> Bool { 0 <= k < 8 and ((mask >> k) & 1) == 1 }
 
 pub spec fn Reports.holds(self, address: Int) -> Bool { is_set(@bits, address) }
@@ -91,4 +182,6 @@ pub spec fn Reports.differs_only_at(self, before: Reports, address: Int) -> Bool
 
 spec fn is_set(bytes: [u8], at: Int) -> Bool { has_bit(bytes.get(at / 8) else 0, at % 8) }
 
-spec fn bits_set(bytes: [u8], end: Int) -> Int { range_list(0, end).count(at => is_set(bytes, at)) }
+spec fn bits_set(bytes: [u8], start: Int, end: Int) -> Int {
+  range_list(start, end).count(at => is_set(bytes, at))
+}

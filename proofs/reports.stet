@@ -1,20 +1,20 @@
-// Why the count in reports.stet is right.
+// Why the counts in reports.stet are right.
 
 part of reports
 
-proof fn one_more_bit(fewer: [u8], more: [u8], extra: Size, end: Size) {
+proof fn one_more_bit(fewer: [u8], more: [u8], extra: Int, start: Int, end: Int) {
   require is_set(more, extra) and not is_set(fewer, extra)
-  require every at in 0..end { at == extra or is_set(more, at) == is_set(fewer, at) }
+  require every at in start..end { at == extra or is_set(more, at) == is_set(fewer, at) }
 
-  decreases end
+  decreases max(end - start, 0)
 
-  claim bits_set(more, end) == bits_set(fewer, end) + Int(extra < end)
+  claim bits_set(more, start, end) == bits_set(fewer, start, end) + Int(start <= extra < end)
 
-  if end > 0 { one_more_bit(fewer, more, extra, end - 1) }
+  if start < end { one_more_bit(fewer, more, extra, start, end - 1) }
 }
 
 proof fn each_bit_is_counted(bytes: [u8], end: Size) {
   claim every at in 0..end {
-    if is_set(bytes, at) { bits_set(bytes, end) > 0 }
+    if is_set(bytes, at) { bits_set(bytes, 0, end) > 0 }
   }
 }

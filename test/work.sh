@@ -19,8 +19,9 @@ count() {
   sed -n 's/^summary: //p' tmp/tick_work.out
 }
 
-# Checks the average of the ticks from one number up to another.
+# Checks the average of the ticks from one number up to another, against a limit.
 check() {
+  limit=$3
   before=$(count "$1")
   after=$(count "$2")
   each=$(((after - before) / ($2 - $1)))
@@ -28,14 +29,14 @@ check() {
   [ "$each" -gt 0 ] && [ "$each" -le "$limit" ]
 }
 
-while read -r flips words_per_tick limit; do
+while read -r flips words_per_tick first_limit later_limit; do
   for size in 6400 256000; do
     pass=$((size / words_per_tick))
-    check 0 50
-    check $((pass - 1)) "$pass"
+    check 0 50 "$first_limit"
+    check $((pass - 1)) "$pass" "$first_limit"
 
-    # By the second pass, every word with two flips has been reported.
-    if [ "$flips" -eq 2 ]; then check "$pass" $((pass + 50)); fi
+    # By the second pass, every word with two flips is waiting already, which is less work.
+    if [ "$flips" -eq 2 ]; then check "$pass" $((pass + 50)) "$later_limit"; fi
   done
 done <<'END'
 0 1 165
@@ -44,7 +45,7 @@ done <<'END'
 1 1 360
 1 8 1100
 1 64 7800
-2 1 320
-2 8 740
-2 64 5000
+2 1 360 320
+2 8 1000 740
+2 64 7000 5000
 END

@@ -99,6 +99,13 @@ test "the memory agrees with the model" (size: Small, words_per_tick: Small, ste
     expect memory.stats == model.stats
     expect memory.waiting() == model.cells.count(cell => cell.is_reported)
   }
+
+  for end in 0..=size {
+    for start in 0..=end {
+      cells = model.cells[start..end]
+      expect memory.waiting_in(start, end) == cells.count(cell => cell.is_reported)
+    }
+  }
 }
 
 fn flip_both(edit memory: Memory, edit model: Model, address: Int, bit: Bit) {

@@ -1,8 +1,16 @@
 // A word is waiting from when a read or a tick reports it until it's next written.
 import magnets { Memory, Scrub, Stats }
+import random
+import sim
+import tasks
 
 fn spoil(edit memory: Memory, address: Size) {
   for bit in [0, 1] { memory.flip(address, bit) }
+}
+
+fn lose(edit memory: Memory, address: Size) {
+  spoil(edit memory, address)
+  expect memory.read(address) == :unrecoverable
 }
 
 // Nothing has seen the damage yet.
@@ -60,6 +68,52 @@ test "damage that's overwritten or repaired before it's reported is no loss" {
 
 test "nothing waits in a memory of no words" {
   var memory = Memory.new(0)
-  expect memory.waiting() == 0
+  expect memory.waiting() == 0 and memory.waiting_in(0, 0) == 0
   expect memory.tick().new == 0
+}
+
+test "a range has its start and not its end, and may be empty" {
+  memory = memory_with_three_waiting()
+  expect memory.waiting_in(3, 12) == 2
+  expect memory.waiting_in(4, 13) == 2
+  for (start, end) in [(6, 12), (5, 5), (16, 16)] { expect memory.waiting_in(start, end) == 0 }
+}
+
+test "a range that runs backwards or goes outside the memory is refused" {
+  sim.allow_panics(1)
+  is_any_waiting = each(false, true)
+  (start, end) = each((6, 5), (0, 17), (17, 17), (-1, 4))
+  expect tasks.isolated(() => {
+    memory = if is_any_waiting { memory_with_three_waiting() } else { Memory.new(16) }
+    _ = memory.waiting_in(start, end)
+  }) fails tasks.StopReport { .. }
+}
+
+// Picks an address from 0 to `last`, often at or beside a multiple of a large power of two, where
+// the package's groups of words meet.
+fn near_an_edge(edit rng: random.Rng, last: Size) -> Size {
+  step = 1 << rng.below(18)
+  (rng.below(last + step) / step * step + rng.below(3) - 1).clamp(0, last)
+}
+
+test "ranges of a large memory agree with a plain set, as words are lost and written" {
+  size = each(63, 64, 65, 2047, 2048, 2049, 65_535, 65_536, 65_537, 270_001)
+  var memory = Memory.new(size), waiting = Set<Int>(), rng = random.new(u64(size))
+  for _ in 0..200 {
+    address = near_an_edge(edit rng, size - 1)
+    lose(edit memory, address)
+    waiting.add(address)
+    if rng.below(3) == 0 and rng.choice(waiting.keys()) is some(written) {
+      memory.write(written, 7)
+      _ = waiting.swap_remove(written)
+    }
+
+    expect memory.waiting() == waiting.size
+    for _ in 0..10 {
+      (a, b) = (near_an_edge(edit rng, size), near_an_edge(edit rng, size))
+      (start, end) = (min(a, b), max(a, b))
+      inside = waiting.keys().filter(at => start <= at < end)
+      expect memory.waiting_in(start, end) == inside.size
+    }
+  }
 }
