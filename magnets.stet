@@ -34,7 +34,7 @@ pub data Scrub {
   end: Size,
   // How many of those words had one flip, and are now clean.
   repaired: Size,
-  // How many are unrecoverable. `peek` says which, and each needs a fresh setting.
+  // How many are unrecoverable. `lowest_waiting_in` finds them, and each needs a fresh setting.
   unrecoverable: Size,
   // How many of the unrecoverable ones weren't waiting before this tick.
   new: Size = 0,
@@ -242,6 +242,20 @@ pub fn Memory.waiting_in(self, start: Size, end: Size) -> Size {
   claim never allocates
 
   @words.reports.count_in(start, end)
+}
+
+// The lowest waiting address in `start..end`, if there is one. Asking again from just past each
+// answer walks through them all in rising order, even if each is written as it's found.
+pub fn Memory.lowest_waiting_in(self, start: Size, end: Size) -> Size? {
+  require start <= end <= @size()
+
+  claim if result is some(address) { start <= address < end and @is_reported(address) }
+  claim every address in start..(result else end) { not @is_reported(address) }
+  claim terminates
+  claim never panics
+  claim never allocates
+
+  @words.reports.lowest_in(start, end)
 }
 
 // Flips one stored bit, as radiation would. Flipping the same bit again puts it back, but no flip

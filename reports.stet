@@ -117,6 +117,37 @@ fn Reports.earlier_in_small_group(self, address: Size) -> Int {
   count + (@bits[address / 8] & (bit_masks[address % 8] - 1)).count_ones()
 }
 
+pub fn Reports.lowest_in(self, start: Size, end: Size) -> Size? {
+  require start <= end <= @size
+
+  claim if result is some(address) { start <= address < end and @holds(address) }
+  claim every address in start..(result else end) { not @holds(address) }
+  claim terminates
+
+  proof each_bit_is_counted(@bits, @size)
+  if @count == 0 { return none }
+
+  // Each step passes over the rest of the largest empty group that `at` is in.
+  var at: Int = start
+  while at < end {
+    if @large.is_empty_at(at) {
+      at = group_end(at, large_span)
+    } else if @medium.is_empty_at(at) {
+      at = group_end(at, medium_span)
+    } else if @small.is_empty_at(at) {
+      at = group_end(at, small_span)
+    } else if @bits[at / 8] == 0 {
+      at = group_end(at, 8)
+    } else if not @has(at) {
+      at += 1
+    } else {
+      return at
+    }
+  }
+
+  none
+}
+
 // Returns a bit for each of the eight addresses from `at` on, which is set if it has been reported.
 pub inline fn Reports.in_block(self, at: Size) -> u8 {
   require at + 8 <= @size
@@ -152,6 +183,8 @@ inline fn Tally.add(edit self, address: Size) { @counts[address / span] += 1 }
 
 inline fn Tally.remove(edit self, address: Size) { @counts[address / span] -= 1 }
 
+inline fn Tally.is_empty_at(self, address: Size) -> Bool { @counts[address / span] == 0 }
+
 // Counts the reports from the start of one address's group to the start of another's.
 inline fn Tally.between(self, start: Size, end: Size) -> Int {
   var count = 0
@@ -163,6 +196,12 @@ inline fn group_start(address: Size, span: Size) -> Size {
   require span > 0
 
   address / span * span
+}
+
+inline fn group_end(address: Size, span: Size) -> Int {
+  require span > 0
+
+  group_start(address, span) + span
 }
 
 spec fn Tally.is_tally_of(self, bytes: [u8]) -> Bool {

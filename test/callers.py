@@ -17,7 +17,8 @@ calls = {
     "read": "total += Int(memory.read(a) == memory.read(b))",
     "peek": "total += Int(memory.peek(a) == memory.peek(b))",
     "tick": "total += memory.tick().repaired * (a + b)",
-    "waiting_in": "total += memory.waiting_in(b, a) + Int(memory.read(a) == memory.read(b))",
+    "waiting_in": "total += memory.tick().new + memory.waiting_in(b, a)",
+    "lowest_waiting_in": "memory.write(memory.lowest_waiting_in(b, a) else 0, 1500)",
     "flip": "memory.flip(b, a)\n      memory.flip(a, b)",
     "seed": "radiation = Radiation.new(u64(a + b))",
     "strike": "total += radiation.strike(edit memory).bit * (a + b)",

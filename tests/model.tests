@@ -104,6 +104,8 @@ test "the memory agrees with the model" (size: Small, words_per_tick: Small, ste
     for start in 0..=end {
       cells = model.cells[start..end]
       expect memory.waiting_in(start, end) == cells.count(cell => cell.is_reported)
+      lowest = cells.find_where(cell => cell.is_reported).map(offset => start + offset)
+      expect memory.lowest_waiting_in(start, end) == lowest
     }
   }
 }

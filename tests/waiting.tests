@@ -13,6 +13,16 @@ fn lose(edit memory: Memory, address: Size) {
   expect memory.read(address) == :unrecoverable
 }
 
+fn walk(memory: Memory) -> List<Int> {
+  var found = List<Int>(), start = 0
+  while memory.lowest_waiting_in(start, memory.size()) is some(address) {
+    found.push(address)
+    start = address + 1
+  }
+
+  found
+}
+
 // Nothing has seen the damage yet.
 fn memory_with_three_spoiled() -> Memory {
   var memory = Memory.new(16, words_per_tick: 8)
@@ -29,11 +39,11 @@ fn memory_with_three_waiting() -> Memory {
 
 test "a read or a tick starts a wait, and a peek doesn't" {
   var memory = memory_with_three_spoiled()
-  expect memory.peek(3) == :unrecoverable and memory.waiting() == 0
+  expect memory.peek(3) == :unrecoverable and memory.waiting() == 0 and walk(memory) == []
   expect memory.read(12) == :unrecoverable and memory.waiting() == 1
   expect memory.tick() == Scrub { start: 0, end: 8, repaired: 0, unrecoverable: 2, new: 2 }
   expect memory.tick() == Scrub { start: 8, end: 16, repaired: 0, unrecoverable: 1, new: 0 }
-  expect memory.waiting() == 3
+  expect memory.waiting() == 3 and walk(memory) == [3, 5, 12]
 }
 
 test "a loss is counted once, however often it's seen" {
@@ -51,7 +61,7 @@ test "only a write ends a wait, and a word that's lost again counts again" {
   expect memory.waiting() == 3
 
   for address in [5, 5, 4] { memory.write(address, 7) }
-  expect memory.stats.losses == 3 and memory.stats.restorations == 1
+  expect walk(memory) == [3, 12] and memory.stats.losses == 3 and memory.stats.restorations == 1
 
   spoil(edit memory, 5)
   expect memory.tick() == Scrub { start: 0, end: 8, repaired: 0, unrecoverable: 2, new: 1 }
@@ -63,29 +73,37 @@ test "damage that's overwritten or repaired before it's reported is no loss" {
   memory.write(3, 7)
   memory.flip(4, 70)
   expect memory.tick() == Scrub { start: 0, end: 8, repaired: 1, unrecoverable: 1, new: 1 }
-  expect memory.stats.losses == 1 and memory.stats.restorations == 0
+  expect walk(memory) == [5] and memory.stats.losses == 1 and memory.stats.restorations == 0
 }
 
 test "nothing waits in a memory of no words" {
   var memory = Memory.new(0)
   expect memory.waiting() == 0 and memory.waiting_in(0, 0) == 0
+  expect memory.lowest_waiting_in(0, 0) is none
   expect memory.tick().new == 0
 }
 
 test "a range has its start and not its end, and may be empty" {
   memory = memory_with_three_waiting()
-  expect memory.waiting_in(3, 12) == 2
-  expect memory.waiting_in(4, 13) == 2
-  for (start, end) in [(6, 12), (5, 5), (16, 16)] { expect memory.waiting_in(start, end) == 0 }
+  expect memory.waiting_in(3, 12) == 2 and memory.lowest_waiting_in(3, 12) == 3
+  expect memory.waiting_in(4, 13) == 2 and memory.lowest_waiting_in(4, 13) == 5
+  for (start, end) in [(6, 12), (5, 5), (16, 16)] {
+    expect memory.waiting_in(start, end) == 0 and memory.lowest_waiting_in(start, end) is none
+  }
 }
 
 test "a range that runs backwards or goes outside the memory is refused" {
   sim.allow_panics(1)
+  asks_for_count = each(false, true)
   is_any_waiting = each(false, true)
   (start, end) = each((6, 5), (0, 17), (17, 17), (-1, 4))
   expect tasks.isolated(() => {
     memory = if is_any_waiting { memory_with_three_waiting() } else { Memory.new(16) }
-    _ = memory.waiting_in(start, end)
+    if asks_for_count {
+      _ = memory.waiting_in(start, end)
+    } else {
+      _ = memory.lowest_waiting_in(start, end)
+    }
   }) fails tasks.StopReport { .. }
 }
 
@@ -114,6 +132,37 @@ test "ranges of a large memory agree with a plain set, as words are lost and wri
       (start, end) = (min(a, b), max(a, b))
       inside = waiting.keys().filter(at => start <= at < end)
       expect memory.waiting_in(start, end) == inside.size
+      expect memory.lowest_waiting_in(start, end) == inside.min()
     }
   }
+}
+
+test "a walk that writes each word as it's found meets them all, in rising order" {
+  var memory = Memory.new(1_000_003)
+  for address in [1_000_002, 262_144, 4096, 4095, 0] { lose(edit memory, address) }
+  expect memory.waiting_in(1, 1_000_002) == 3
+
+  var found = List<Int>(), start = 0
+  while memory.lowest_waiting_in(start, memory.size()) is some(address) {
+    found.push(address)
+    memory.write(address, 7)
+    start = address + 1
+  }
+
+  expect found == [0, 4095, 4096, 262_144, 1_000_002]
+  expect memory.waiting() == 0 and memory.stats.losses == 5 and memory.stats.restorations == 5
+}
+
+test "every word of a large memory can wait at once" {
+  var memory = Memory.new(70_000, words_per_tick: 70_000)
+  for address in 0..70_000 { spoil(edit memory, address) }
+  scrub = memory.tick()
+  expect scrub.unrecoverable == 70_000 and scrub.new == 70_000
+  expect memory.waiting_in(1, 69_999) == 69_998
+
+  for address in 0..70_000 {
+    if address != 65_536 { memory.write(address, 7) }
+  }
+
+  expect memory.waiting() == 1 and walk(memory) == [65_536]
 }
