@@ -13,3 +13,7 @@ diff tests/control.out tmp/control.out
 # No word that was reported comes back, however many are left unwritten. This checks itself too.
 stet build tests/unattended.stet -o tmp/unattended
 timeout 60 tmp/unattended
+
+# So does the benchmark of the questions about waiting words, with up to a million waiting.
+stet build bench/waiting.stet -o tmp/waiting
+timeout 60 tmp/waiting

@@ -1,6 +1,7 @@
 #!/bin/sh
 # Counts the instructions that a tick runs, which unlike its time is the same on every run. The
 # claims limit the blocks and words that a tick checks, and this catches work of any other kind.
+# It does the same for the questions about a range, to catch one that looks at every word.
 #
 # The limits leave some room above what the code for AVX2 takes, which is what valgrind runs.
 set -e
@@ -10,20 +11,21 @@ if ! command -v valgrind > /dev/null || ! grep -qw avx2 /proc/cpuinfo; then
 fi
 
 stet build tests/tick_work.stet -o tmp/tick_work
+stet build tests/question_work.stet -o tmp/question_work
 
-# Prints the instructions in a run with this many ticks. The number is padded, so that reading it
-# always costs the same.
+# Prints the instructions in a run of a program with four arguments. The last is how many ticks or
+# questions it makes. That's padded, so that reading it always costs the same.
 count() {
-  valgrind --tool=callgrind --callgrind-out-file=tmp/tick_work.out --quiet \
-    tmp/tick_work "$size" "$words_per_tick" "$flips" "$(printf %06d "$1")" || exit 1
-  sed -n 's/^summary: //p' tmp/tick_work.out
+  valgrind --tool=callgrind --callgrind-out-file=tmp/work.out --quiet \
+    "$1" "$2" "$3" "$4" "$(printf %06d "$5")" || exit 1
+  sed -n 's/^summary: //p' tmp/work.out
 }
 
 # Checks the average of the ticks from one number up to another, against a limit.
 check() {
   limit=$3
-  before=$(count "$1")
-  after=$(count "$2")
+  before=$(count tmp/tick_work "$size" "$words_per_tick" "$flips" "$1")
+  after=$(count tmp/tick_work "$size" "$words_per_tick" "$flips" "$2")
   each=$(((after - before) / ($2 - $1)))
   echo "$size words, $words_per_tick a tick, $flips flips in each, ticks $1..$2: $each of $limit"
   [ "$each" -gt 0 ] && [ "$each" -le "$limit" ]
@@ -48,4 +50,17 @@ done <<'END'
 2 1 360 320
 2 8 1000 740
 2 64 7000 5000
+END
+
+# These are the longest search, the longest count, and a long range in which nothing waits.
+while read -r last_waiting start end limit; do
+  before=$(count tmp/question_work "$last_waiting" "$start" "$end" 0)
+  after=$(count tmp/question_work "$last_waiting" "$start" "$end" 100)
+  each=$(((after - before) / 100))
+  echo "both questions about $start..$end, with 0 and $last_waiting waiting: $each of $limit"
+  [ "$each" -gt 0 ] && [ "$each" -le "$limit" ] || exit 1
+done <<'END'
+983039 1 1000000 3800
+983039 65535 983039 2600
+999999 1 999999 3000
 END
