@@ -2,7 +2,8 @@
 
 Self-correcting memory for a simulated accelerator's magnet settings. Each word is a 64-bit setting, stored with the 8 check bits of an extended Hamming (72, 64) code. One flipped bit is corrected and two are detected. On each tick, a scrubber repairs the next few words before a second flip can join the first.
 
-A word is *reported* when a read returns `:unrecoverable` for it, or a tick counts it as unrecoverable. It then stays unrecoverable until you write it, whatever flips follow, even ones that put its bits back. There are two limits:
+A word is *reported* when a read returns `:unrecoverable` for it, or a tick counts it as unrecoverable. It then stays unrecoverable until you write it, whatever flips follow, even ones that put its bits back. For that time it's *waiting*. There are three limits:
+- **A damaged word that nothing has reported isn't waiting,** even if a peek calls it unrecoverable. So a range in which nothing waits may still hold a lost setting, until a read or the scrubber comes to it.
 - **Three or more flips that gather in a word before it's reported may be misread,** and a read or the scrubber may then store a wrong setting that reads as clean.
 - **Radiation reaches only each word's 72 bits,** and not the record of what was reported.
 
@@ -20,7 +21,15 @@ fn main() {
   var radiation = Radiation.new(42)
   for _ in 0..1000 {
     _ = radiation.expose(edit memory, 0.1)  // On average, one strike in ten ticks.
-    _ = memory.tick()
+    scrub = memory.tick()
+    if scrub.new > 0 { Console.print("alarm: {scrub.new} more lost, {memory.waiting()} waiting") }
+    if memory.waiting_in(0, 128) > 0 { Console.print("hold the beam out of the first sector") }
+
+    var start = 0
+    while memory.lowest_waiting_in(start, memory.size()) is some(address) {
+      memory.write(address, 1500)  // A real program would fetch this magnet's setting.
+      start = address + 1
+    }
   }
 
   match memory.read(7) {
@@ -29,17 +38,21 @@ fn main() {
   }
 
   Console.print("the scrubber repaired {memory.stats.scrub_repairs} flips")
+  Console.print("{memory.stats.losses} settings were lost, and {memory.stats.restorations} restored")
 }
 ```
 
 | Call | What it does |
 |-|-|
-| `Memory.new(size, words_per_tick)` | Makes `size` words that hold 0, at 9 bytes and a bit each. `words_per_tick` is 8 if it's left out. |
-| `write(address, setting)` | Stores a u64, and ends any report of that word. For an F64, store `x.bits()`. |
+| `Memory.new(size, words_per_tick)` | Makes `size` words that hold 0, at 9 bytes and just over 1.5 bits each. `words_per_tick` is 8 if it's left out. |
+| `write(address, setting)` | Stores a u64, and ends that word's wait, if it has one. For an F64, store `x.bits()`. |
 | `read(address)` | Returns `:clean(setting)`, `:corrected(setting)` or `:unrecoverable`, and repairs a word that it corrected. |
 | `peek(address)` | Returns the same, but repairs, reports and counts nothing. |
-| `tick()` | Scrubs the next words. Returns their range, and how many were repaired or are unrecoverable. `peek` in that range finds the ones to rewrite. |
-| `stats` | Counts corrected and unrecoverable reads, the scrubber's repairs, its visits to unrecoverable words, and its passes. |
+| `tick()` | Scrubs the next words. Returns their range, how many were `repaired`, how many are `unrecoverable`, and how many of those are `new`, meaning that they weren't waiting before. One that a read reported first isn't new, so watch `stats.losses` to hear of every loss. |
+| `waiting()` | Returns how many words are waiting in the whole memory. |
+| `waiting_in(start, end)` | Returns how many are waiting in a range, which includes `start`, leaves out `end`, and may be empty. |
+| `lowest_waiting_in(start, end)` | Returns the lowest waiting address in such a range, or none. Asking again from just past each answer walks through them all in rising order, even if you write each as you go. |
+| `stats` | Counts corrected and unrecoverable reads, the scrubber's repairs, its visits to unrecoverable words, and its passes. It also counts `losses`, the times that a word began to wait, and `restorations`, the writes that ended a wait. |
 | `flip(address, bit)` | Flips one bit. 0 to 63 are the setting's, and 64 to 71 are the check bits. |
 | `Radiation.new(seed)` | Makes a repeatable source of flips. |
 | `strike(edit memory)` | Flips one stored bit, each as likely as any other, and says which. |
@@ -97,4 +110,4 @@ The proofs are about the source, and trust the compiler and Stet's `random`. Tha
 - That passing loop counters to a call doesn't make the compiler copy out the caller's loops (test/callers.py and test/three_flips.sh).
 
 ## What's checked at run time
-An address outside the memory, a bit outside 0 to 71, fewer than 1 word a tick, radiation on an empty memory, and a mean that's negative or not finite are the caller's mistakes, and panic. Each has a test.
+An address outside the memory, a range that runs backwards or goes outside the memory, a bit outside 0 to 71, fewer than 1 word a tick, radiation on an empty memory, and a mean that's negative or not finite are the caller's mistakes, and panic. Each has a test.

@@ -42,12 +42,12 @@ fn run_beam(words_per_tick: Size) {
   var strikes = 0
   for _ in 0..ticks {
     strikes += radiation.expose(edit memory, strikes_per_tick)
-    scrub = memory.tick()
-    if scrub.unrecoverable == 0 { continue }
-    for magnet in scrub.start..scrub.end {
-      if memory.peek(magnet) is :unrecoverable {
-        memory.write(magnet, planned_current(magnet).bits())
-      }
+    _ = memory.tick()
+
+    var start = 0
+    while memory.lowest_waiting_in(start, magnet_count) is some(magnet) {
+      memory.write(magnet, planned_current(magnet).bits())
+      start = magnet + 1
     }
   }
 
@@ -55,7 +55,7 @@ fn run_beam(words_per_tick: Size) {
     "{words_per_tick}",
     "{strikes}",
     "{memory.stats.scrub_repairs}",
-    "{memory.stats.unrecoverable_visits}",
+    "{memory.stats.restorations}",
   ])
 }
 
