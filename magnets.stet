@@ -204,6 +204,7 @@ pub inline fn Memory.tick(edit self) -> Scrub {
   if suspect < end {
     waiting_before = @words.reports.count
     found = scan.repair(edit @words, suspect, end)
+    proof new_reports_are_counted(old self, @words, start, end, @words.size())
     new = @words.reports.count - waiting_before
     @stats.losses = add_to_count(@stats.losses, new)
     @stats.scrub_repairs = add_to_count(@stats.scrub_repairs, found.repaired)
@@ -229,6 +230,7 @@ pub fn Memory.waiting(self) -> Size {
   claim never panics
   claim never allocates
 
+  proof counts_agree(self, 0, @size())
   @words.reports.count
 }
 
@@ -241,6 +243,7 @@ pub fn Memory.waiting_in(self, start: Size, end: Size) -> Size {
   claim never panics
   claim never allocates
 
+  proof counts_agree(self, start, end)
   @words.reports.count_in(start, end)
 }
 

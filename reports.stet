@@ -43,7 +43,9 @@ pub inline fn Reports.has(self, address: Size) -> Bool {
   require address < @size
 
   claim result == @holds(address)
+  claim if result { @count > 0 }
 
+  proof each_bit_is_counted(@bits, 0, @size)
   (@bits[address / 8] & bit_masks[address % 8]) != 0
 }
 
@@ -58,6 +60,9 @@ pub inline fn Reports.add(edit self, address: Size) -> Bool {
 
   @bits[address / 8] |= bit_masks[address % 8]
   proof one_more_bit(old @bits, @bits, address, 0, @size)
+  proof @small.one_more_in_its_group(old @bits, @bits, address)
+  proof @medium.one_more_in_its_group(old @bits, @bits, address)
+  proof @large.one_more_in_its_group(old @bits, @bits, address)
   @count += 1
   @small.add(address)
   @medium.add(address)
@@ -72,10 +77,14 @@ pub inline fn Reports.remove(edit self, address: Size) -> Bool {
   claim not @holds(address) and @differs_only_at(old self, address)
   claim result == (old self).holds(address) and @count == old @count - Int(result)
 
+  proof each_bit_is_counted(@bits, 0, @size)
   if @count == 0 or not @has(address) { return false }
 
   @bits[address / 8] &= ~bit_masks[address % 8]
   proof one_more_bit(@bits, old @bits, address, 0, @size)
+  proof @small.one_more_in_its_group(@bits, old @bits, address)
+  proof @medium.one_more_in_its_group(@bits, old @bits, address)
+  proof @large.one_more_in_its_group(@bits, old @bits, address)
   @count -= 1
   @small.remove(address)
   @medium.remove(address)
@@ -86,10 +95,15 @@ pub inline fn Reports.remove(edit self, address: Size) -> Bool {
 pub fn Reports.count_in(self, start: Size, end: Size) -> Size {
   require start <= end <= @size
 
-  claim result == bits_set(@bits, start, end)
+  claim result == @held_in(start, end)
 
+  proof counts_add(@bits, 0, start, end)
+  proof counts_add(@bits, 0, end, @size)
   if @count == 0 { return 0 }
 
+  proof @large.groups_add_up(@bits, start / large_span, end / large_span)
+  proof counts_add(@bits, group_start(start, large_span), group_start(end, large_span), end)
+  proof counts_add(@bits, group_start(start, large_span), start, end)
   @large.between(start, end) + @earlier_in_large_group(end) - @earlier_in_large_group(start)
 }
 
@@ -98,9 +112,16 @@ fn Reports.earlier_in_large_group(self, address: Size) -> Int {
   require address <= @size
 
   claim result == bits_set(@bits, group_start(address, large_span), address)
+  claim 0 <= result < large_span
 
-  @medium.between(group_start(address, large_span), address)
-    + @small.between(group_start(address, medium_span), address)
+  large_start = group_start(address, large_span)
+  medium_start = group_start(address, medium_span)
+  proof @medium.groups_add_up(@bits, large_start / medium_span, address / medium_span)
+  proof @small.groups_add_up(@bits, medium_start / small_span, address / small_span)
+  proof counts_add(@bits, large_start, medium_start, address)
+  proof counts_add(@bits, medium_start, group_start(address, small_span), address)
+  @medium.between(large_start, address)
+    + @small.between(medium_start, address)
     + @earlier_in_small_group(address)
 }
 
@@ -108,12 +129,20 @@ fn Reports.earlier_in_small_group(self, address: Size) -> Int {
   require address <= @size
 
   claim result == bits_set(@bits, group_start(address, small_span), address)
+  claim 0 <= result < small_span
 
+  start = group_start(address, small_span)
   var count = 0
-  for byte in group_start(address, small_span) / 8..address / 8 {
+  for byte in start / 8..address / 8 {
+    invariant count == bits_set(@bits, start, 8 * byte)
+
+    proof ones_in_byte(@bits, byte)
+    proof counts_add(@bits, start, 8 * byte, 8 * byte + 8)
     count += @bits[byte].count_ones()
   }
 
+  proof ones_below(@bits, address / 8, address % 8)
+  proof counts_add(@bits, start, 8 * (address / 8), address)
   count + (@bits[address / 8] & (bit_masks[address % 8] - 1)).count_ones()
 }
 
@@ -124,12 +153,18 @@ pub fn Reports.lowest_in(self, start: Size, end: Size) -> Size? {
   claim every address in start..(result else end) { not @holds(address) }
   claim terminates
 
-  proof each_bit_is_counted(@bits, @size)
+  proof each_bit_is_counted(@bits, 0, @size)
   if @count == 0 { return none }
 
   // Each step passes over the rest of the largest empty group that `at` is in.
   var at: Int = start
   while at < end {
+    invariant start <= at and every address in start..at { not @holds(address) }
+    decreases max(end - at, 0)
+
+    proof @large.empty_group_has_none(@bits, at)
+    proof @medium.empty_group_has_none(@bits, at)
+    proof @small.empty_group_has_none(@bits, at)
     if @large.is_empty_at(at) {
       at = group_end(at, large_span)
     } else if @medium.is_empty_at(at) {
@@ -154,7 +189,7 @@ pub inline fn Reports.in_block(self, at: Size) -> u8 {
 
   claim every k in 0..8 { has_bit(result, k) == @holds(at + k) }
 
-  proof each_bit_is_counted(@bits, @size)
+  proof each_bit_is_counted(@bits, 0, @size)
   if @count == 0 { return 0 }
 
   eight_bits_from(@bits.load_le16(at / 8), at % 8)
@@ -187,8 +222,19 @@ inline fn Tally.is_empty_at(self, address: Size) -> Bool { @counts[address / spa
 
 // Counts the reports from the start of one address's group to the start of another's.
 inline fn Tally.between(self, start: Size, end: Size) -> Int {
+  proved require start <= end and end / span < @counts.size
+  proved require every group in start / span..end / span { @counts[group] <= span }
+
+  claim result == @total(start / span, end / span)
+
   var count = 0
-  for group in start / span..end / span { count += @counts[group] }
+  for group in start / span..end / span {
+    invariant count == @total(start / span, group)
+    invariant 0 <= count <= group * span
+
+    count += @counts[group]
+  }
+
   count
 }
 
@@ -204,6 +250,10 @@ inline fn group_end(address: Size, span: Size) -> Int {
   group_start(address, span) + span
 }
 
+spec fn Tally.total(self, first: Int, end: Int) -> Int {
+  range_list(first, end).sum(group => Int(@counts.get(group) else 0))
+}
+
 spec fn Tally.is_tally_of(self, bytes: [u8]) -> Bool {
   every group in 0..@counts.size {
     @counts[group] == bits_set(bytes, group * span, (group + 1) * span)
@@ -214,6 +264,8 @@ pub spec fn has_bit(mask: u8, k: Int) -> Bool { 0 <= k < 8 and ((mask >> k) & 1)
 
 pub spec fn Reports.holds(self, address: Int) -> Bool { is_set(@bits, address) }
 
+pub spec fn Reports.held_in(self, start: Int, end: Int) -> Int { bits_set(@bits, start, end) }
+
 pub spec fn Reports.differs_only_at(self, before: Reports, address: Int) -> Bool {
   @size == before.size
     and every other in 0..@size { other == address or @holds(other) == before.holds(other) }
@@ -222,5 +274,7 @@ pub spec fn Reports.differs_only_at(self, before: Reports, address: Int) -> Bool
 spec fn is_set(bytes: [u8], at: Int) -> Bool { has_bit(bytes.get(at / 8) else 0, at % 8) }
 
 spec fn bits_set(bytes: [u8], start: Int, end: Int) -> Int {
+  claim 0 <= result <= max(end - start, 0)
+
   range_list(start, end).count(at => is_set(bytes, at))
 }

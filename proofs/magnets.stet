@@ -9,6 +9,7 @@ proof fn skipped_words_add_nothing(memory: Memory, start: Int, suspect: Int, end
 
   claim memory.correctable_in(start, end) == scan.correctable_in(memory.words, suspect, end)
   claim memory.lost_in(start, end) == scan.lost_in(memory.words, suspect, end)
+  claim if suspect == end { memory.unreported_lost_in(start, end) == 0 }
 
   // The memory and the scanner count alike, and the scanner's counts can leave out clean words.
   counts_agree(memory, start, end)
@@ -20,6 +21,8 @@ proof fn counts_agree(memory: Memory, start: Int, end: Int) {
 
   claim memory.correctable_in(start, end) == scan.correctable_in(memory.words, start, end)
   claim memory.lost_in(start, end) == scan.lost_in(memory.words, start, end)
+  claim memory.reported_in(start, end) == memory.words.reports.held_in(start, end)
+  claim memory.unreported_lost_in(start, end) <= memory.lost_in(start, end)
 
   // By induction, which is much quicker than the search that finds this unaided.
   if start < end { counts_agree(memory, start, end - 1) }
@@ -28,5 +31,33 @@ proof fn counts_agree(memory: Memory, start: Int, end: Int) {
 proof fn lost_words_are_counted(memory: Memory, start: Int, end: Int) {
   claim every at in start..end {
     if memory.reading(at) is :unrecoverable { memory.lost_in(start, end) > 0 }
+  }
+}
+
+// Below any address, the reports grow by just the lost words in `start..end` that had none.
+proof fn new_reports_are_counted(
+  before: Memory,
+  after: Words,
+  start: Size,
+  end: Size,
+  below: Size,
+) {
+  require start <= end
+  require every at in 0..below {
+    after.is_reported(at)
+      == if start <= at < end {
+        before.reading(at) is :unrecoverable
+      } else {
+        before.is_reported(at)
+      }
+  }
+
+  decreases below
+
+  claim after.reports.held_in(0, below)
+    == before.words.reports.held_in(0, below) + before.unreported_lost_in(start, min(below, end))
+
+  if below > 0 {
+    new_reports_are_counted(before, after, start, end, below - 1)
   }
 }
