@@ -41,7 +41,7 @@ fn is_promised(reading: Reading, setting: u64, damage: Damage) -> Bool {
 // Watches one word of a new memory through any events, at any addresses. Every read and peek of it
 // gives the last setting that was written, unless two bits are flipped, and then it's
 // unrecoverable. Once a read or a tick has found it unrecoverable, it stays so until it's written,
-// whatever flips.
+// whatever flips. It counts as waiting for just that time.
 pub fn reads_keep_the_promise(
   size: Size,
   words_per_tick: magnets.WordsPerTick,
@@ -60,6 +60,7 @@ pub fn reads_keep_the_promise(
     proof damage_decides(memory.stored(watched), setting, damage)
     peeked = memory.peek(watched)
     if not is_promised(peeked, setting, damage) { return false }
+    if memory.waiting_in(watched, watched + 1) != Int(damage is :reported) { return false }
 
     match event {
       :write(address, fresh) if address < size => {
@@ -102,6 +103,60 @@ pub fn a_lost_word_is_left_alone(edit memory: Memory, watched: Size, event: Even
   }
 
   _ = apply(edit memory, event)
+}
+
+// Counts the times that a walk through a range meets one word. That's once if the word was waiting
+// there, and otherwise never, whichever of the words are written as they're found.
+pub fn a_walk_meets_each_waiting_word_once(
+  take memory: Memory,
+  start: Size,
+  end: Size,
+  watched: Size,
+  to_write: [Size],
+) -> Int {
+  require start <= end <= memory.size()
+
+  claim result == Int(start <= watched < end and (old memory).is_reported(watched))
+  claim terminates
+  claim never panics
+
+  var next = start, meetings = 0
+  loop {
+    invariant start <= next <= end <= memory.size()
+    invariant meetings == Int(start <= watched < next and (old memory).is_reported(watched))
+    invariant if next <= watched < end {
+      memory.is_reported(watched) == (old memory).is_reported(watched)
+    }
+
+    decreases end - next
+
+    address = memory.lowest_waiting_in(next, end) else return meetings
+    if address == watched { meetings += 1 }
+    if to_write.has(address) { memory.write(address, 0) }
+    next = address + 1
+  }
+}
+
+// A sector is never called clear just after a read there has found a setting lost, and the loss is
+// on the books.
+pub fn a_lost_setting_is_never_hidden(
+  take memory: Memory,
+  start: Size,
+  end: Size,
+  address: Size,
+) -> Bool {
+  require start <= address < end <= memory.size()
+
+  claim result
+
+  if memory.read(address) is not :unrecoverable { return true }
+
+  proof a_report_is_counted(memory, start, end, address)
+  proof a_report_is_counted(memory, 0, memory.size(), address)
+  memory.waiting_in(start, end) > 0
+    and memory.lowest_waiting_in(start, end) is not none
+    and memory.waiting() > 0
+    and memory.stats.losses > memory.stats.restorations
 }
 
 // Counts the scrubber's visits to one word, starting from any memory at any place in its pass. A
@@ -170,7 +225,7 @@ pub fn no_flip_outlasts_a_pass(
 }
 
 // A function's own `never panics` only covers what its types and its `require` let in, and excuses
-// the helpers that it lists. So these three say what has to be accepted, as `apply` does below.
+// the helpers that it lists. So these four say what has to be accepted, as `apply` does below.
 
 pub fn any_memory_can_be_made(size: Size, words_per_tick: Size) -> Memory {
   require words_per_tick >= 1
@@ -178,6 +233,16 @@ pub fn any_memory_can_be_made(size: Size, words_per_tick: Size) -> Memory {
   claim never panics
 
   Memory.new(size, words_per_tick)
+}
+
+pub fn any_range_can_be_asked_about(memory: Memory, start: Size, end: Size) {
+  require start <= end <= memory.size()
+
+  claim never panics
+
+  _ = memory.waiting()
+  _ = memory.waiting_in(start, end)
+  _ = memory.lowest_waiting_in(start, end)
 }
 
 pub fn any_radiation_is_accepted(edit source: Radiation, edit memory: Memory, mean_strikes: F64) {
@@ -229,6 +294,12 @@ spec fn ticks_before(memory: Memory, address: Int) -> Int {
   turn = address / memory.words_per_tick
   next = memory.cursor / memory.words_per_tick
   if turn >= next { turn - next } else { turn - next + ticks_per_pass(memory) }
+}
+
+proof fn a_report_is_counted(memory: Memory, start: Int, end: Int, address: Int) {
+  require start <= address < end, memory.is_reported(address)
+
+  claim memory.reported_in(start, end) > 0
 }
 
 proof fn turn_is_within_a_pass(memory: Memory, address: Size) {
