@@ -230,7 +230,6 @@ pub fn Memory.waiting(self) -> Size {
   claim never panics
   claim never allocates
 
-  proof counts_agree(self, 0, @size())
   @words.reports.count
 }
 

@@ -59,6 +59,8 @@ pub inline fn Reports.add(edit self, address: Size) -> Bool {
   if @has(address) { return false }
 
   @bits[address / 8] |= bit_masks[address % 8]
+
+  // The new bit adds one to the whole count, and to just one group of each size.
   proof one_more_bit(old @bits, @bits, address, 0, @size)
   proof @small.one_more_in_its_group(old @bits, @bits, address)
   proof @medium.one_more_in_its_group(old @bits, @bits, address)
@@ -102,7 +104,6 @@ pub fn Reports.count_in(self, start: Size, end: Size) -> Size {
   if @count == 0 { return 0 }
 
   proof @large.groups_add_up(@bits, start / large_span, end / large_span)
-  proof counts_add(@bits, group_start(start, large_span), group_start(end, large_span), end)
   proof counts_add(@bits, group_start(start, large_span), start, end)
   @large.between(start, end) + @earlier_in_large_group(end) - @earlier_in_large_group(start)
 }
@@ -118,8 +119,6 @@ fn Reports.earlier_in_large_group(self, address: Size) -> Int {
   medium_start = group_start(address, medium_span)
   proof @medium.groups_add_up(@bits, large_start / medium_span, address / medium_span)
   proof @small.groups_add_up(@bits, medium_start / small_span, address / small_span)
-  proof counts_add(@bits, large_start, medium_start, address)
-  proof counts_add(@bits, medium_start, group_start(address, small_span), address)
   @medium.between(large_start, address)
     + @small.between(medium_start, address)
     + @earlier_in_small_group(address)
@@ -137,7 +136,6 @@ fn Reports.earlier_in_small_group(self, address: Size) -> Int {
     invariant count == bits_set(@bits, start, 8 * byte)
 
     proof ones_in_byte(@bits, byte)
-    proof counts_add(@bits, start, 8 * byte, 8 * byte + 8)
     count += @bits[byte].count_ones()
   }
 
@@ -153,7 +151,6 @@ pub fn Reports.lowest_in(self, start: Size, end: Size) -> Size? {
   claim every address in start..(result else end) { not @holds(address) }
   claim terminates
 
-  proof each_bit_is_counted(@bits, 0, @size)
   if @count == 0 { return none }
 
   // Each step passes over the rest of the largest empty group that `at` is in.
@@ -230,7 +227,6 @@ inline fn Tally.between(self, start: Size, end: Size) -> Int {
   var count = 0
   for group in start / span..end / span {
     invariant count == @total(start / span, group)
-    invariant 0 <= count <= group * span
 
     count += @counts[group]
   }

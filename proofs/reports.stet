@@ -87,9 +87,6 @@ proof fn ones_in_byte(bytes: [u8], byte: Size) {
   require byte < bytes.size
 
   claim bytes[byte].count_ones() == bits_set(bytes, 8 * byte, 8 * byte + 8)
-
-  ones_below(bytes, byte, 7)
-  ones_add_up(bytes[byte])
 }
 
 proof fn ones_add_up(byte: u8) {
@@ -97,6 +94,4 @@ proof fn ones_add_up(byte: u8) {
     (byte & (bit_masks[bit] - 1)).count_ones()
       == (byte & (bit_masks[bit - 1] - 1)).count_ones() + Int(has_bit(byte, bit - 1))
   } by bits
-
-  claim byte.count_ones() == (byte & 127).count_ones() + Int(has_bit(byte, 7)) by bits
 }
