@@ -65,21 +65,36 @@ demo/main.stet is a control program that rewrites lost settings, and compares sc
 ## Speed
 The benchmarks are built in the same way. These times are for one x86-64 core with AVX-512, on a shared machine whose speed drifts. Each is the best of seven runs.
 
-bench/control.stet is a control program that scrubs a million words 300 times over under radiation, with three reads and a write at scattered addresses before each tick. It takes 1.0 s at 8 words a tick and 0.3 s at 64, mostly waiting for memory. It uses 9 MB, nearly all of which is the words themselves.
+bench/control.stet is a control program that scrubs a million words 300 times over under radiation, with three reads and a write at scattered addresses before each tick. It takes 0.9 s at 8 words a tick and 0.3 s at 64, mostly waiting for memory. It uses 9 MB, nearly all of which is the words themselves.
 
 bench/main.stet makes 50 passes over a million words:
 
 | Job | A word | 50 passes |
 |-|-|-|
-| Read, in order | 1.2 ns | 0.06 s |
-| Write, in order | 1.4 ns | 0.07 s |
-| Scrub 8 or more words a tick, with 1 in 1,000 flipped | 0.6 ns | 0.03 s |
+| Read, in order | 1.4 ns | 0.07 s |
+| Write, in order | 1.1 ns | 0.05 s |
+| Scrub 8 or more words a tick, with 1 in 1,000 flipped | 0.5 ns | 0.03 s |
 | Scrub 1 word a tick | 4 ns | 0.2 s |
-| Scrub with a flip in every word | 9 ns | 0.4 s |
+| Scrub with a flip in every word | 7 ns | 0.3 s |
 
-While any reported word is waiting to be written, reads, writes and ticks also have to check the record of reports. Reads and writes then take up to 40% longer, and ticks up to about 20%.
+The read loop takes from 1.1 to 1.4 ns, depending on where its instructions fall in the program.
+
+While any word is waiting, reads, writes and ticks also have to check the record of reports. Reads and writes then take up to about 40% longer, and ticks up to about 20%. A tick takes about 6 ns for each word that begins to wait, and a write that ends a wait takes about 4 ns, in order.
 
 With only AVX2, expect up to about twice those times. The scrubber checks eight words at once, so it's fastest when `words_per_tick` is a multiple of 8.
+
+bench/waiting.stet asks about ranges of a million words. `waiting()` only returns a stored number, so it takes the same time at any size.
+
+| Case | `waiting_in` | `lowest_waiting_in` |
+|-|-|-|
+| Random ranges, none waiting | 2 ns | 2 ns |
+| Random ranges, 10 or 250 waiting | 110 ns | 80 ns |
+| Random ranges, 20,000 waiting | 110 ns | 40 ns |
+| Random ranges, all waiting | 110 ns | 3 ns |
+| The range that takes the most steps, asked over and over | 30 ns | 230 ns |
+| **The worst case:** that range, after 32 MB of other work has gone through the caches | 330 ns | 410 ns |
+
+These are averages over many calls. In the slowest of the seven runs, the worst cases took 460 ns and 650 ns. A repeated count is quicker than a random one because the processor learns its branches. Both questions take a step for each 65,536 words that they cross, so across 500 million words they took 4 and 8 microseconds.
 
 The system may not supply a new memory's pages until they're first used. If the first ticks and writes have to be as quick as later ones, write every word beforehand.
 
@@ -88,16 +103,17 @@ Reads, writes and ticks are inlined, which can make the function that calls them
 ## What's proved
 - **Reads.** Through any history of writes, reads, ticks and flips, a word that hasn't been reported reads as clean if it has no flip and as corrected if it has one, both with the setting that was last written. With two it reads as unrecoverable. A third flip before it's reported ends the promise for that word until it's reported or written. Peeks say the same (proved.stet).
 - **Reports.** Through any such history, every read and peek of a reported word says unrecoverable until it's next written (proved.stet). Every tick that visits it counts it as unrecoverable, and never as repaired.
+- **Waiting words.** Both counts are exactly the number of words, in the memory or the range, that have been reported and not written since. `lowest_waiting_in` gives the lowest of them, and none only if there are none. A walk ends, and meets each of them once and no other word, whichever of them you write as you find them (proved.stet). The questions can only read the memory, so they change nothing.
 - **Lost words.** Reads and ticks leave every bit of an unrecoverable word as it is, whether it has two flips or was reported earlier.
 - **Other words.** A write, a read or a flip changes no other word, nor whether that's reported, and doesn't move the scrubber.
-- **A tick** starts where the last one ended, covers `words_per_tick` words or what's left of the pass, repairs every single flip in those that haven't been reported, changes nothing else in the stored words, and ends. It reports exactly how many of them it repaired, and how many are unrecoverable.
+- **A tick** starts where the last one ended, covers `words_per_tick` words or what's left of the pass, repairs every single flip in those that haven't been reported, changes nothing else in the stored words, and ends. It reports exactly how many of them it repaired, how many are unrecoverable, and how many of those weren't waiting before.
 - **A pass.** From any place, `size / words_per_tick` ticks, rounded up, visit each word exactly once, whatever writes, reads and flips come between them. An unreported word with one flip is clean again by then, with its setting, unless it's written or flipped again meanwhile (proved.stet).
 - **A tick's work.** It checks at most one more block of eight words than it takes to cover `words_per_tick`. Each block starts within that many words of the tick's start, so it may look at up to seven words past its own. It decodes at most `words_per_tick` words singly, and no more than it found damaged, apart from the memory's last seven. The quick scan only hands over to that slower work at a block that has a damaged word, or at those last words. A reported word counts as damaged, and the bounds hold however many there are. This counts the checks, and not instructions or time.
-- **The counts** in `stats` start at 0. A read adds just what it returned, and a tick just what it reported and any pass that it finished. Writes, flips and radiation leave them alone.
+- **The counts** in `stats` start at 0. A read adds just what it returned, and a tick just what it reported and any pass that it finished. Either adds one loss for each word that it starts waiting, and a write adds just a restoration, if it ends a wait. Flips and radiation leave them alone. Losses minus restorations is always the number waiting.
 - **Radiation.** A strike flips just the bit that it names. An exposure returns the number of strikes that it made, and flips just the bits that those named. Neither makes or ends a report, moves the scrubber, or uses a clock or the system's random numbers. How many strikes come, and where they fall, is only tested.
-- **No allocation.** Writes, reads, peeks, flips, ticks, strikes and exposures never allocate.
+- **No allocation.** Writes, reads, peeks, flips, ticks, the three questions, strikes and exposures never allocate.
 - **No refusals.** No call panics, except for the mistakes below, for want of memory, or if a count passes 2^63 - 1 (proved.stet).
-- **No hangs.** Making a memory ends, and so does every write, read, peek, flip, tick and strike.
+- **No hangs.** Making a memory ends, and so does every write, read, peek, flip, tick, question and strike.
 
 The proofs are about the source, and trust the compiler and Stet's `random`. That an exposure ends isn't proved, and it takes time in proportion to its mean.
 
@@ -106,7 +122,8 @@ The proofs are about the source, and trust the compiler and Stet's `random`. Tha
 - That radiation is repeatable whatever the memory holds, is even and Poisson-distributed, and makes the same strikes as a plain version.
 - That the machine code gives the right answers with AVX-512, with only AVX2, and with neither. test/processors.py runs each version on every single and double flip, on reported words whose bits flip back, and on the control benchmark. It needs Python, objdump and x86-64 Linux, and is reported as skipped on a machine that can't run all three. Nothing tests a build for arm64.
 - That a tick does no other work to speak of. test/work.sh limits the instructions in a tick of the AVX2 version, equally for 6,400 words and 256,000. It's skipped without valgrind.
-- That a million words are scrubbed 50 times over in seconds, and that no reported word comes back in 300 passes of the built program (test/million.sh).
+- That the questions are quick. test/work.sh also limits their instructions on the longest ranges of a million words.
+- That a million words are scrubbed 50 times over in seconds, and that no reported word comes back in 300 passes of the built program. test/million.sh also checks the built questions' answers, with up to a million words waiting.
 - That passing loop counters to a call doesn't make the compiler copy out the caller's loops (test/callers.py and test/three_flips.sh).
 
 ## What's checked at run time
