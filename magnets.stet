@@ -2,8 +2,8 @@
 //
 // Each word is a 64-bit setting, stored with the 8 check bits of an extended Hamming code. Three or
 // more flips that gather unseen in one word are beyond the guarantee, and may be misread. But once
-// a read or a tick has reported a word as unrecoverable, it stays so until it's written. For that
-// time, the word is *waiting*.
+// a read, a tick or a copy has reported a word as unrecoverable, it stays so until it's written.
+// For that time, the word is *waiting*.
 
 pub module
 
@@ -70,8 +70,8 @@ pub type Memory {
   claim @cursor % @words_per_tick == 0
   // Every loss has either been restored or is still waiting.
   claim @stats.losses - @stats.restorations == @words.reports.count
-  // Only a write ends a report.
-  claim every pub method except [write] {
+  // Only a write ends a report. Copying a setting to a word is a write of it.
+  claim every pub method except [write, copy_range] {
     every at in 0..@size() {
       if (old self).is_reported(at) { @is_reported(at) }
     }
@@ -221,8 +221,43 @@ pub inline fn Memory.tick(edit self) -> Scrub {
   Scrub { start, end, repaired: found.repaired, unrecoverable: found.unrecoverable, new }
 }
 
-// How many words are waiting: a read or a tick has reported them, and they haven't been written
-// since. A damaged word that nothing has reported isn't waiting, whatever a peek says of it.
+// Copies the settings in `start..end` to the words from `to` on, and returns how many it copied.
+// The ranges may overlap: it's as if every source word were read, and then every setting written.
+//
+// An unrecoverable word has no setting to copy, and isn't counted in the result. Its destination is
+// reported too, so that the old setting there can't pass for the one that was lost.
+pub simd fn Memory.copy_range(edit self, start: Size, end: Size, to: Size) -> Size {
+  require start <= end <= @size(), to + (end - start) <= @size()
+
+  length = end - start
+  var copied: Size = 0
+  for done in 0..length {
+    // In this order, no source word is overwritten before it's read.
+    offset = if to <= start { done } else { length - 1 - done }
+    if @copy_word(start + offset, to + offset) { copied += 1 }
+  }
+
+  copied
+}
+
+// Returns false if there was no setting to copy.
+inline fn Memory.copy_word(edit self, from: Size, to: Size) -> Bool {
+  require from < @size(), to < @size()
+
+  match @read(from) {
+    :clean(setting) | :corrected(setting) => {
+      @write(to, setting)
+      true
+    }
+    :unrecoverable => {
+      if @words.report(to) { @stats.losses = add_to_count(@stats.losses, 1) }
+      false
+    }
+  }
+}
+
+// How many words are waiting: a read, a tick or a copy has reported them, and they haven't been
+// written since. A damaged word that nothing has reported isn't waiting, whatever a peek says.
 pub fn Memory.waiting(self) -> Size {
   claim result == @reported_in(0, @size())
   claim result == @stats.losses - @stats.restorations
@@ -289,7 +324,7 @@ pub type Word = hamming.Word
 // The 72 bits at an address.
 pub spec fn Memory.stored(self, address: Int) -> Word { @words.stored(address) }
 
-// A read or a tick has found the word unrecoverable since it was last written.
+// A read, a tick or a copy has reported the word as unrecoverable since it was last written.
 pub spec fn Memory.is_reported(self, address: Int) -> Bool { @words.is_reported(address) }
 
 // What a read or the scrubber would find at an address.
