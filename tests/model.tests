@@ -35,6 +35,23 @@ fn Model.read(edit self, address: Int) -> Reading {
   reading
 }
 
+// Reads the whole source before it writes anything.
+fn Model.copy_range(edit self, start: Int, end: Int, to: Int) -> Int {
+  var readings = List<Reading>()
+  for address in start..end { readings.push(@read(address)) }
+  for offset, reading in readings {
+    match reading {
+      :clean(setting) | :corrected(setting) => @write(to + offset, setting)
+      :unrecoverable => {
+        if not @cells[to + offset].is_reported { @stats.losses += 1 }
+        @cells[to + offset].is_reported = true
+      }
+    }
+  }
+
+  readings.count(reading => reading is not :unrecoverable)
+}
+
 fn Model.tick(edit self) -> Scrub {
   var scrub = Scrub { start: @next, end: @next, repaired: 0, unrecoverable: 0 }
   while scrub.end - scrub.start < @words_per_tick and scrub.end < @cells.size {
@@ -76,7 +93,14 @@ fn Model.flip(edit self, address: Int, bit: Bit) -> Bool {
 
 // The memories are small, so that steps often meet at one word.
 type Small = Int where 1 <= it <= 14
-type Step = write(u8, u64) | read(u8) | flip(u8, Bit) | flip_two(u8, Bit, Bit) | tick
+
+type Step =
+  | write(u8, u64)
+  | read(u8)
+  | flip(u8, Bit)
+  | flip_two(u8, Bit, Bit)
+  | tick
+  | copy_range(u8, u8, u8)
 
 test "the memory agrees with the model" (size: Small, words_per_tick: Small, steps: List<Step>) {
   var memory = Memory.new(size, words_per_tick)
@@ -93,11 +117,15 @@ test "the memory agrees with the model" (size: Small, words_per_tick: Small, ste
         flip_both(edit memory, edit model, Int(pick) % size, bit)
       }
       :tick => expect memory.tick() == model.tick()
+      :copy_range(pick_start, pick_length, pick_to) => {
+        length = Int(pick_length) % (size + 1)
+        start = Int(pick_start) % (size - length + 1)
+        (end, to) = (start + length, Int(pick_to) % (size - length + 1))
+        expect memory.copy_range(start, end, to) == model.copy_range(start, end, to)
+      }
     }
 
-    for address, cell in model.cells { expect memory.peek(address) == cell.reading() }
-    expect memory.stats == model.stats
-    expect memory.waiting() == model.cells.count(cell => cell.is_reported)
+    expect_same(memory, model)
   }
 
   for end in 0..=size {
@@ -108,6 +136,36 @@ test "the memory agrees with the model" (size: Small, words_per_tick: Small, ste
       expect memory.lowest_waiting_in(start, end) == lowest
     }
   }
+}
+
+type State = clean | one_flip | two_flips | waiting
+
+test "every copy among four words agrees with the model, whatever state each is in" {
+  var memory = Memory.new(4), model = Model { cells: List.filled(4, Cell {}), words_per_tick: 8 }
+  for address in 0..4 {
+    memory.write(address, u64(1500 + address))
+    model.write(address, u64(1500 + address))
+    state = each(State.all)
+    if state is not :clean { flip_both(edit memory, edit model, address, 5) }
+    if state is :two_flips | :waiting { flip_both(edit memory, edit model, address, 70) }
+    if state is :waiting { expect memory.read(address) == model.read(address) }
+  }
+
+  for end in 0..=4 {
+    for start in 0..=end {
+      for to in 0..=4 - (end - start) {
+        var actual = copy memory, expected = copy model
+        expect actual.copy_range(start, end, to) == expected.copy_range(start, end, to)
+        expect_same(actual, expected)
+      }
+    }
+  }
+}
+
+fn expect_same(memory: Memory, model: Model) {
+  for address, cell in model.cells { expect memory.peek(address) == cell.reading() }
+  expect memory.stats == model.stats
+  expect memory.waiting() == model.cells.count(cell => cell.is_reported)
 }
 
 fn flip_both(edit memory: Memory, edit model: Model, address: Int, bit: Bit) {

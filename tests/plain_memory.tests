@@ -87,6 +87,22 @@ fn Plain.read(edit self, address: Int) -> Reading {
   reading
 }
 
+fn Plain.copy_range(edit self, start: Int, end: Int, to: Int) -> Int {
+  var readings = List<Reading>()
+  for address in start..end { readings.push(@read(address)) }
+  for offset, reading in readings {
+    match reading {
+      :clean(setting) | :corrected(setting) => @write(to + offset, setting)
+      :unrecoverable => {
+        @stats.losses += Int(not @reported.has(to + offset))
+        @reported.add(to + offset)
+      }
+    }
+  }
+
+  readings.count(reading => reading is not :unrecoverable)
+}
+
 fn Plain.tick(edit self) -> Scrub {
   end = min(@cursor + @words_per_tick, @words.size)
   var scrub = Scrub { start: @cursor, end, repaired: 0, unrecoverable: 0 }
@@ -106,7 +122,7 @@ fn Plain.tick(edit self) -> Scrub {
 }
 
 // Runs a control program on both memories, with fewer than `flips_below` flips before each tick.
-fn compare(size: Size, words_per_tick: Size, flips_below: Int, seed: u64) {
+fn compare(size: Size, words_per_tick: Size, flips_below: Int, seed: u64, makes_copies: Bool) {
   var memory = Memory.new(size, words_per_tick), rng = random.new(seed)
   var plain = Plain { words: List.filled(size, plain_encode(0)), words_per_tick }
   for _ in 0..3 * size.ceil_div(words_per_tick) {
@@ -119,6 +135,13 @@ fn compare(size: Size, words_per_tick: Size, flips_below: Int, seed: u64) {
       bit: Bit = rng.below(72)
       memory.flip(address, bit)
       plain.words[address][bit] = not plain.words[address][bit]
+    }
+
+    if makes_copies {
+      length = rng.below(min(size, 12) + 1)
+      (start, to) = (rng.below(size - length + 1), rng.below(size - length + 1))
+      end = start + length
+      expect memory.copy_range(start, end, to) == plain.copy_range(start, end, to)
     }
 
     source = rng.below(size)
@@ -139,9 +162,11 @@ test "the memory agrees with the plain one, however many bits flip" (
   flips_below: Several,
   seed: u64,
 ) {
-  compare(size, words_per_tick, flips_below, seed)
+  for makes_copies in [false, true] {
+    compare(size, words_per_tick, flips_below, seed, makes_copies)
+  }
 }
 
 test "a larger memory agrees with the plain one when few bits flip" {
-  compare(each(1000, 1003), each(1, 3, 8, 12, 64, 5000), each(2, 6), 2027)
+  compare(each(1000, 1003), each(1, 3, 8, 12, 64, 5000), each(2, 6), 2027, each(false, true))
 }
