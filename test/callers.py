@@ -17,6 +17,7 @@ calls = {
     "read": "total += Int(memory.read(a) == memory.read(b))",
     "peek": "total += Int(memory.peek(a) == memory.peek(b))",
     "tick": "total += memory.tick().repaired * (a + b)",
+    "copy_range": "total += memory.tick().new + memory.copy_range(b, a, 1)",
     "waiting_in": "total += memory.tick().new + memory.waiting_in(b, a)",
     "lowest_waiting_in": "memory.write(memory.lowest_waiting_in(b, a) else 0, 1500)",
     "flip": "memory.flip(b, a)\n      memory.flip(a, b)",

@@ -17,3 +17,7 @@ timeout 60 tmp/unattended
 # So does the benchmark of the questions about waiting words, with up to a million waiting.
 stet build bench/waiting.stet -o tmp/waiting
 timeout 60 tmp/waiting
+
+# And the benchmark of copies, which moves up to a million words at once.
+stet build bench/copy.stet -o tmp/copy
+timeout 60 tmp/copy

@@ -1,7 +1,7 @@
 #!/bin/sh
 # Counts the instructions that a tick runs, which unlike its time is the same on every run. The
 # claims limit the blocks and words that a tick checks, and this catches work of any other kind.
-# It does the same for the questions about a range, to catch one that looks at every word.
+# It does the same for copies and the questions about a range, to catch one that looks at every word.
 #
 # The limits leave some room above what the code for AVX2 takes, which is what valgrind runs.
 set -e
@@ -12,9 +12,10 @@ fi
 
 stet build tests/tick_work.stet -o tmp/tick_work
 stet build tests/question_work.stet -o tmp/question_work
+stet build tests/copy_work.stet -o tmp/copy_work
 
-# Prints the instructions in a run of a program with four arguments. The last is how many ticks or
-# questions it makes. That's padded, so that reading it always costs the same.
+# Prints the instructions in a run of a program with four arguments. The last is how many ticks,
+# questions or copies it makes. That's padded, so that reading it always costs the same.
 count() {
   valgrind --tool=callgrind --callgrind-out-file=tmp/work.out --quiet \
     "$1" "$2" "$3" "$4" "$(printf %06d "$5")" || exit 1
@@ -63,4 +64,19 @@ done <<'END'
 983039 1 1000000 3800
 983039 65535 983039 2600
 999999 1 999999 3000
+END
+
+# A copy's limit goes by its length, and is the same for a small memory and a large one.
+while read -r length to limit; do
+  for size in 6400 1000000; do
+    before=$(count tmp/copy_work "$size" "$length" "$to" 0)
+    after=$(count tmp/copy_work "$size" "$length" "$to" 100)
+    each=$(((after - before) / 100))
+    echo "$size words, copying 0..$length to $to: $each of $limit"
+    [ "$each" -gt 0 ] && [ "$each" -le "$limit" ] || exit 1
+  done
+done <<'END'
+10 3000 1100
+1000 0 100000
+1000 1 100000
 END

@@ -71,6 +71,18 @@ fn check_pass(cells: [Cell], words_per_tick: Size) {
   check_reports_stand(edit memory, cells)
 }
 
+// Copies the words to a spare bank just above them.
+fn check_copy(cells: [Cell]) {
+  var memory = Memory.new(2 * cells.size)
+  for address, cell in cells { cell.put_in(edit memory, address) }
+  copied = memory.copy_range(0, cells.size, to: cells.size)
+  if copied != cells.count(cell => cell.damage is not :two(_, _)) { panic("a copy miscounted") }
+  for address in 0..memory.size() {
+    cell = cells[address % cells.size]
+    if memory.peek(address) != cell.reading_after_a_visit() { panic("a copy mishandled {cell}") }
+  }
+}
+
 // Every word has had a visit. This puts back each lost word's flips, one at a time, so that it
 // looks correctable and then clean.
 fn check_reports_stand(edit memory: Memory, cells: [Cell]) {
@@ -97,6 +109,7 @@ fn check_reports_stand(edit memory: Memory, cells: [Cell]) {
 
 fn check(cells: [Cell]) {
   check_reads(cells)
+  check_copy(cells)
   for words_per_tick in [1, 3, 8, 12, 64] { check_pass(cells, words_per_tick) }
 }
 
