@@ -229,12 +229,41 @@ pub inline fn Memory.tick(edit self) -> Scrub {
 pub simd fn Memory.copy_range(edit self, start: Size, end: Size, to: Size) -> Size {
   require start <= end <= @size(), to + (end - start) <= @size()
 
+  claim result == end - start - (old self).lost_in(start, end)
+  claim @is_copied_from(old self, start, end, to)
+  claim @stats.adds_copy(old self, start, end, to)
+  claim Memory.read.calls.size == end - start and Memory.write.calls.size == result
+  claim terminates
+  claim never panics except [add_to_count]
+  claim never allocates
+
   length = end - start
   var copied: Size = 0
   for done in 0..length {
+    // The source words that have been copied are `first..first + done`.
+    spec first = if to <= start { start } else { end - done }
+
+    invariant copied == done - (old self).lost_in(first, first + done)
+    invariant @is_copied_from(old self, first, first + done, first + to - start)
+    invariant @stats.adds_part_of_copy(old self, start, end, to, first, first + done)
+    invariant Memory.read.calls.size == done and Memory.write.calls.size == copied
+
     // In this order, no source word is overwritten before it's read.
     offset = if to <= start { done } else { length - 1 - done }
+    prove @is_same_at(old self, start + offset)
+    spec earlier = @stats
     if @copy_word(start + offset, to + offset) { copied += 1 }
+    proof one_more_word_is_counted(
+      old self,
+      start,
+      end,
+      to,
+      first,
+      first + done,
+      start + offset,
+      earlier,
+      @stats,
+    )
   }
 
   copied
@@ -243,6 +272,15 @@ pub simd fn Memory.copy_range(edit self, start: Size, end: Size, to: Size) -> Si
 // Returns false if there was no setting to copy.
 inline fn Memory.copy_word(edit self, from: Size, to: Size) -> Bool {
   require from < @size(), to < @size()
+
+  claim result == ((old self).reading(from) is not :unrecoverable)
+  claim @is_copied_from(old self, from, from + 1, to)
+  claim @stats.adds_copied_word(
+    old @stats,
+    (old self).reading(from),
+    source_waits: (old self).is_reported(from),
+    destination_waits: (old self).waits_after_reading(from, from + 1, to),
+  )
 
   match @read(from) {
     :clean(setting) | :corrected(setting) => {
@@ -400,6 +438,51 @@ pub spec fn Stats.adds_tick(self, before: Stats, scrub: Scrub, ends_pass: Bool) 
     and @restorations == before.restorations
 }
 
+// These are the counts from before, with a read of each source word, and then what those do to the
+// destination.
+pub spec fn Stats.adds_copy(self, before: Memory, start: Int, end: Int, to: Int) -> Bool {
+  @adds_part_of_copy(before, start, end, to, first: start, last: end)
+}
+
+// The same, for just the source words in `first..last`.
+pub spec fn Stats.adds_part_of_copy(
+  self,
+  before: Memory,
+  start: Int,
+  end: Int,
+  to: Int,
+  first: Int,
+  last: Int,
+) -> Bool {
+  @corrected_reads == before.stats.corrected_reads + before.correctable_in(first, last)
+    and @unrecoverable_reads == before.stats.unrecoverable_reads + before.lost_in(first, last)
+    and @scrub_repairs == before.stats.scrub_repairs
+    and @unrecoverable_visits == before.stats.unrecoverable_visits
+    and @passes == before.stats.passes
+    and @losses
+      == before.stats.losses
+        + before.unreported_lost_in(first, last)
+        + range_list(first, last).count(from => before.copy_begins_wait(start, end, to, from))
+    and @restorations
+      == before.stats.restorations
+        + range_list(first, last).count(from => before.copy_ends_wait(start, end, to, from))
+}
+
+// This source word is lost, and goes to a word that isn't waiting.
+pub spec fn Memory.copy_begins_wait(self, start: Int, end: Int, to: Int, from: Int) -> Bool {
+  @reading(from) is :unrecoverable and not @waits_after_reading(start, end, from - start + to)
+}
+
+// This source word has a setting, and goes to a word that's waiting.
+pub spec fn Memory.copy_ends_wait(self, start: Int, end: Int, to: Int, from: Int) -> Bool {
+  @reading(from) is not :unrecoverable and @waits_after_reading(start, end, from - start + to)
+}
+
+// The word would be waiting if all of `start..end` were read.
+pub spec fn Memory.waits_after_reading(self, start: Int, end: Int, address: Int) -> Bool {
+  @is_reported(address) or (start <= address < end and @reading(address) is :unrecoverable)
+}
+
 // The other words are as they were, and so is the scrubber's schedule.
 pub spec fn Memory.differs_only_at(self, before: Memory, address: Int) -> Bool {
   @size() == before.size()
@@ -412,5 +495,32 @@ pub spec fn Memory.differs_only_at(self, before: Memory, address: Int) -> Bool {
 pub spec fn Memory.is_scrubbed_from(self, before: Memory, start: Int, end: Int) -> Bool {
   @size() == before.size() and @words_per_tick == before.words_per_tick and every at in 0..@size() {
     if start <= at < end { @is_visited_at(before, at) } else { @is_same_at(before, at) }
+  }
+}
+
+// The words from `to` on have what `start..end` held before. The rest of that range has been read.
+// The other words are as they were, and so is the scrubber's schedule.
+pub spec fn Memory.is_copied_from(self, before: Memory, start: Int, end: Int, to: Int) -> Bool {
+  @size() == before.size()
+    and @words_per_tick == before.words_per_tick
+    and @cursor == before.cursor
+    and every at in 0..@size() {
+      if to <= at < to + end - start {
+        @is_copied_at(before, at - to + start, at)
+      } else if start <= at < end {
+        @is_visited_at(before, at)
+      } else {
+        @is_same_at(before, at)
+      }
+    }
+}
+
+// One word has been written with the setting that another held, or reported if that was lost. A
+// word that was unrecoverable itself then keeps its bits.
+pub spec fn Memory.is_copied_at(self, before: Memory, from: Int, to: Int) -> Bool {
+  match before.reading(from) {
+    :clean(setting) | :corrected(setting) => @stored(to) == encode(setting) and not @is_reported(to)
+    :unrecoverable => @is_reported(to)
+      and (before.reading(to) is not :unrecoverable or @stored(to) == before.stored(to))
   }
 }

@@ -61,3 +61,53 @@ proof fn new_reports_are_counted(
     new_reports_are_counted(before, after, start, end, below - 1)
   }
 }
+
+// A copy's counts take in one more source word, at either end of the part that's done.
+proof fn one_more_word_is_counted(
+  before: Memory,
+  start: Int,
+  end: Int,
+  to: Int,
+  first: Int,
+  last: Int,
+  from: Int,
+  earlier: Stats,
+  later: Stats,
+) {
+  require first <= last, from == first - 1 or from == last
+  require earlier.adds_part_of_copy(before, start, end, to, first, last)
+  require later.adds_copied_word(
+    earlier,
+    before.reading(from),
+    before.is_reported(from),
+    before.waits_after_reading(start, end, from - start + to),
+  )
+
+  claim later.adds_part_of_copy(before, start, end, to, min(first, from), max(last, from + 1))
+
+  if from < first {
+    prove range_list(from, last) == [from] + range_list(first, last)
+    prove later.adds_part_of_copy(before, start, end, to, from, last)
+  } else {
+    prove later.adds_part_of_copy(before, start, end, to, first, last + 1)
+  }
+}
+
+// These are the counts from before, with a read of one word and what that does to its destination.
+spec fn Stats.adds_copied_word(
+  self,
+  before: Stats,
+  reading: Reading,
+  source_waits: Bool,
+  destination_waits: Bool,
+) -> Bool {
+  is_lost = reading is :unrecoverable
+  @corrected_reads == before.corrected_reads + Int(reading is :corrected(_))
+    and @unrecoverable_reads == before.unrecoverable_reads + Int(is_lost)
+    and @scrub_repairs == before.scrub_repairs
+    and @unrecoverable_visits == before.unrecoverable_visits
+    and @passes == before.passes
+    and @losses
+      == before.losses + Int(is_lost and not source_waits) + Int(is_lost and not destination_waits)
+    and @restorations == before.restorations + Int(not is_lost and destination_waits)
+}
