@@ -3,7 +3,16 @@ import ./hamming { encode }
 import ./magnets { Bit, Memory, Reading, Scrub, Word }
 import ./radiation { Radiation }
 
-pub type Event = write(Size, u64) | read(Size) | flip(Size, Bit) | tick
+pub type Event = write(Size, u64) | read(Size) | flip(Size, Bit) | tick | copy_range(Ranges)
+
+// A copy's source, and where its destination starts.
+pub data Ranges { start: Size, end: Size, to: Size }
+
+fn Ranges.fit(self, size: Size) -> Bool { @start <= @end <= size and @to + @end - @start <= size }
+
+fn Ranges.reads(self, address: Int) -> Bool { @start <= address < @end }
+
+fn Ranges.writes(self, address: Int) -> Bool { @to <= address < @to + @end - @start }
 
 // What has happened to a word since it was written, as an onlooker who saw every event would know.
 pub type Damage =
@@ -11,7 +20,7 @@ pub type Damage =
   | one(Bit)
   | two(Bit, Bit)
   | beyond    // A third has flipped unseen, so nothing is promised until it's reported or written.
-  | reported  // A read or a tick found it unrecoverable, so its flips no longer matter.
+  | reported  // A read, a tick or a copy reported it, so its flips no longer matter.
 
 fn Damage.after_flip(self, bit: Bit) -> Damage {
   match self {
@@ -24,7 +33,7 @@ fn Damage.after_flip(self, bit: Bit) -> Damage {
   }
 }
 
-// A read or a tick has come to the word, and found this.
+// A read, a tick or a copy has come to the word, and found this.
 fn Damage.after_visit(self, found: Reading) -> Damage {
   if found is :unrecoverable { :reported } else if self is :one(_) { :intact } else { self }
 }
@@ -41,7 +50,8 @@ fn is_promised(reading: Reading, setting: u64, damage: Damage) -> Bool {
 // Watches one word of a new memory through any events, at any addresses. Every read and peek of it
 // gives the last setting that was written, unless two bits are flipped, and then it's
 // unrecoverable. Once a read or a tick has found it unrecoverable, it stays so until it's written,
-// whatever flips. It counts as waiting for just that time.
+// whatever flips. It counts as waiting for just that time. A copy from it is a read, and a copy to
+// it is a write of what the source held, or a report if that was lost.
 pub fn reads_keep_the_promise(
   size: Size,
   words_per_tick: magnets.WordsPerTick,
@@ -86,15 +96,27 @@ pub fn reads_keep_the_promise(
           damage = damage.after_visit(peeked)
         }
       }
-      :write(_, _) | :read(_) | :flip(_, _) => {}  // There's no such address.
+      :copy_range(ranges) if ranges.fit(size) => {
+        if ranges.writes(watched) {
+          match memory.peek(watched - ranges.to + ranges.start) {
+            :clean(fresh) | :corrected(fresh) => (setting, damage) = (fresh, Damage.intact)
+            :unrecoverable => damage = :reported
+          }
+        } else if ranges.reads(watched) {
+          damage = damage.after_visit(peeked)
+        }
+
+        _ = memory.copy_range(ranges.start, ranges.end, ranges.to)
+      }
+      :write(_, _) | :read(_) | :flip(_, _) | :copy_range(_) => {}  // There's no such address.
     }
   }
 
   true
 }
 
-// While a word is unrecoverable, for whatever reason, only a write or a flip of it changes its
-// bits.
+// While a word is unrecoverable, for whatever reason, only a write, a flip or a copy to it changes
+// its bits.
 pub fn a_lost_word_is_left_alone(edit memory: Memory, watched: Size, event: Event) {
   require watched < memory.size()
 
@@ -157,6 +179,39 @@ pub fn a_lost_setting_is_never_hidden(
     and memory.lowest_waiting_in(start, end) is not none
     and memory.waiting() > 0
     and memory.stats.losses > memory.stats.restorations
+}
+
+// A bank with a lost setting never seems to have loaded: the count is short, the sector isn't
+// clear, and that magnet has no number, whatever it held before.
+pub fn a_copy_never_hides_a_lost_setting(take memory: Memory, ranges: Ranges, lost: Size) -> Bool {
+  require ranges.fit(memory.size()), ranges.reads(lost)
+
+  claim result
+
+  if memory.peek(lost) is not :unrecoverable { return true }
+
+  Ranges { start, end, to } = ranges
+  proof magnets.lost_words_are_counted(memory, start, end)
+  copied = memory.copy_range(start, end, to)
+  proof a_report_is_counted(memory, to, to + end - start, to + lost - start)
+  copied < end - start
+    and memory.waiting_in(to, to + end - start) > 0
+    and memory.peek(to + lost - start) is :unrecoverable
+}
+
+// A copy never takes a setting from a word outside its destination, or gives it another.
+pub fn a_copy_spares_other_settings(take memory: Memory, ranges: Ranges, watched: Size) -> Bool {
+  require ranges.fit(memory.size()), watched < memory.size(), not ranges.writes(watched)
+
+  claim result
+
+  before = memory.peek(watched)
+  _ = memory.copy_range(ranges.start, ranges.end, ranges.to)
+  after = memory.peek(watched)
+  :corrected(setting) = before else return after == before
+
+  proof hamming.no_flip_is_clean(setting)
+  after == if ranges.reads(watched) { :clean(setting) } else { before }
 }
 
 // Counts the scrubber's visits to one word, starting from any memory at any place in its pass. A
@@ -273,6 +328,9 @@ inline fn apply(edit memory: Memory, event: Event) -> Scrub? {
     :read(address) => if address < memory.size() { _ = memory.read(address) }
     :flip(address, bit) => if address < memory.size() { memory.flip(address, bit) }
     :tick => return memory.tick()
+    :copy_range(ranges) => if ranges.fit(memory.size()) {
+      _ = memory.copy_range(ranges.start, ranges.end, ranges.to)
+    }
   }
 
   none
@@ -281,6 +339,7 @@ inline fn apply(edit memory: Memory, event: Event) -> Scrub? {
 spec fn alters(event: Event, address: Int) -> Bool {
   match event {
     :write(target, _) | :flip(target, _) => target == address
+    :copy_range(ranges) => ranges.writes(address)
     :read(_) | :tick => false
   }
 }

@@ -28,7 +28,7 @@ proof fn counts_agree(memory: Memory, start: Int, end: Int) {
   if start < end { counts_agree(memory, start, end - 1) }
 }
 
-proof fn lost_words_are_counted(memory: Memory, start: Int, end: Int) {
+internal proof fn lost_words_are_counted(memory: Memory, start: Int, end: Int) {
   claim every at in start..end {
     if memory.reading(at) is :unrecoverable { memory.lost_in(start, end) > 0 }
   }
