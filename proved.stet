@@ -210,7 +210,6 @@ pub fn a_copy_spares_other_settings(take memory: Memory, ranges: Ranges, watched
   after = memory.peek(watched)
   :corrected(setting) = before else return after == before
 
-  proof hamming.no_flip_is_clean(setting)
   after == if ranges.reads(watched) { :clean(setting) } else { before }
 }
 

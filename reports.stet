@@ -103,6 +103,7 @@ pub fn Reports.count_in(self, start: Size, end: Size) -> Size {
   proof counts_add(@bits, 0, end, @size)
   if @count == 0 { return 0 }
 
+  // This counts from where `start`'s large group begins, and takes off what lies before `start`.
   proof @large.groups_add_up(@bits, start / large_span, end / large_span)
   proof counts_add(@bits, group_start(start, large_span), start, end)
   @large.between(start, end) + @earlier_in_large_group(end) - @earlier_in_large_group(start)
