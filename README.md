@@ -2,7 +2,7 @@
 
 Self-correcting memory for a simulated accelerator's magnet settings. Each word is a 64-bit setting, stored with the 8 check bits of an extended Hamming (72, 64) code. One flipped bit is corrected and two are detected. On each tick, a scrubber repairs the next few words before a second flip can join the first.
 
-A word is *reported* when a read returns `:unrecoverable` for it, or a tick counts it as unrecoverable. It then stays unrecoverable until you write it, whatever flips follow, even ones that put its bits back. For that time it's *waiting*. There are three limits:
+A word is *reported* when a read returns `:unrecoverable` for it, a tick counts it as unrecoverable, or a copy finds it unrecoverable or has only a lost setting to put in it. It then stays unrecoverable until you write it, whatever flips follow, even ones that put its bits back. For that time it's *waiting*. There are three limits:
 - **A damaged word that nothing has reported isn't waiting,** even if a peek calls it unrecoverable. So a range in which nothing waits may still hold a lost setting, until a read or the scrubber comes to it.
 - **Three or more flips that gather in a word before it's reported may be misread,** and a read or the scrubber may then store a wrong setting that reads as clean.
 - **Radiation reaches only each word's 72 bits,** and not the record of what was reported.
@@ -17,6 +17,9 @@ import lab/magnets/radiation { Radiation }
 fn main() {
   var memory = Memory.new(1024, words_per_tick: 8)
   memory.write(7, 1500)
+
+  // Save the first sector's settings to a spare bank.
+  if memory.copy_range(0, 128, to: 896) < 128 { Console.print("the bank lacks a lost setting") }
 
   var radiation = Radiation.new(42)
   for _ in 0..1000 {
@@ -49,6 +52,7 @@ fn main() {
 | `read(address)` | Returns `:clean(setting)`, `:corrected(setting)` or `:unrecoverable`, and repairs a word that it corrected. |
 | `peek(address)` | Returns the same, but repairs, reports and counts nothing. |
 | `tick()` | Scrubs the next words. Returns their range, how many were `repaired`, how many are `unrecoverable`, and how many of those are `new`, meaning that they weren't waiting before. One that a read reported first isn't new, so watch `stats.losses` to hear of every loss. |
+| `copy_range(start, end, to)` | Copies the settings from `start` up to but not including `end`, in order, to the words from `to` on. Returns how many it copied, which leaves out any that were lost. See below. |
 | `waiting()` | Returns how many words are waiting in the whole memory. |
 | `waiting_in(start, end)` | Returns how many are waiting in a range, which includes `start`, leaves out `end`, and may be empty. |
 | `lowest_waiting_in(start, end)` | Returns the lowest waiting address in such a range, or none. Asking again from just past each answer walks through them all in rising order, even if you write each as you go. |
@@ -61,6 +65,11 @@ fn main() {
 demo/main.stet is a control program that rewrites lost settings, and compares scrubbers of several speeds under the same radiation. To run it:
 
     stet build demo/main.stet -o tmp/demo && tmp/demo
+
+## Copying a bank
+`copy_range` acts as if it read each source word once, and then wrote each setting to its destination. So it repairs single flips in the source, leaves clean words in the destination, ends their waits, and counts all of that in `stats` as reads and writes do. The ranges may overlap or be the same, and the destination gets what the source held before the call. An empty range is fine, even at the memory's end.
+
+**An unrecoverable source word has no setting to copy.** It's reported, as by any read, and so is its destination, whose old setting would otherwise pass for the new one. The other words are still copied. So if the result is less than the range's length, the words that are waiting in the destination are just those that got no setting. Write them, or write the source's lost settings and copy again if the ranges are apart. Each word that begins to wait counts as a loss, so one lost setting can make two.
 
 ## Speed
 The benchmarks are built in the same way. These times are for one x86-64 core with AVX-512, on a shared machine whose speed drifts. Each is the best of seven runs.
@@ -83,6 +92,8 @@ While any word is waiting, reads, writes and ticks also have to check the record
 
 With only AVX2, expect up to about twice those times. The scrubber checks eight words at once, so it's fastest when `words_per_tick` is a multiple of 8.
 
+bench/copy.stet copies up to a million words at once. A copy takes about 2.3 ns a word, whichever way the ranges overlap, 5 ns if every source word has a flip, and 7 ns if every one is lost.
+
 bench/waiting.stet asks about ranges of a million words. `waiting()` only returns a stored number, so it takes the same time at any size.
 
 | Case | `waiting_in` | `lowest_waiting_in` |
@@ -101,19 +112,20 @@ The system may not supply a new memory's pages until they're first used. If the 
 Reads, writes and ticks are inlined, which can make the function that calls them vector code. There the compiler unrolls any loop of a fixed length whose counter is used in a shift, so two nested loops over `0..64` that write `(1 << a) | (1 << b)` take 25 s to build. To avoid that, put such patterns in a list first, as in `List.filled_by(64, bit => u64(1) << bit)`. Passing a counter to `flip` is fine.
 
 ## What's proved
-- **Reads.** Through any history of writes, reads, ticks and flips, a word that hasn't been reported reads as clean if it has no flip and as corrected if it has one, both with the setting that was last written. With two it reads as unrecoverable. A third flip before it's reported ends the promise for that word until it's reported or written. Peeks say the same (proved.stet).
-- **Reports.** Through any such history, every read and peek of a reported word says unrecoverable until it's next written (proved.stet). Every tick that visits it counts it as unrecoverable, and never as repaired.
+- **Reads.** Through any history of writes, reads, ticks, copies and flips, a word that hasn't been reported reads as clean if it has no flip and as corrected if it has one, both with the setting that was last written or copied to it. With two it reads as unrecoverable. A third flip before it's reported ends the promise for that word until it's reported or written. Peeks say the same (proved.stet).
+- **Reports.** Through any such history, every read and peek of a reported word says unrecoverable until a setting is next written or copied to it (proved.stet). Every tick that visits it counts it as unrecoverable, and never as repaired.
 - **Waiting words.** Both counts are exactly the number of words, in the memory or the range, that have been reported and not written since. `lowest_waiting_in` gives the lowest of them, and none only if there are none. A walk ends, and meets each of them once and no other word, whichever of them you write as you find them (proved.stet). The questions can only read the memory, so they change nothing.
 - **Lost words.** Reads and ticks leave every bit of an unrecoverable word as it is, whether it has two flips or was reported earlier.
 - **Other words.** A write, a read or a flip changes no other word, nor whether that's reported, and doesn't move the scrubber.
+- **A copy** leaves each destination word clean with the setting that its source held before the call, or waiting if that was unrecoverable, however the ranges overlap. It returns exactly how many had a setting. Outside its destination, it only does to its source what reads would, so it changes no setting there, and it doesn't move the scrubber. It makes one read for each word of the range, and one write for each setting.
 - **A tick** starts where the last one ended, covers `words_per_tick` words or what's left of the pass, repairs every single flip in those that haven't been reported, changes nothing else in the stored words, and ends. It reports exactly how many of them it repaired, how many are unrecoverable, and how many of those weren't waiting before.
-- **A pass.** From any place, `size / words_per_tick` ticks, rounded up, visit each word exactly once, whatever writes, reads and flips come between them. An unreported word with one flip is clean again by then, with its setting, unless it's written or flipped again meanwhile (proved.stet).
+- **A pass.** From any place, `size / words_per_tick` ticks, rounded up, visit each word exactly once, whatever writes, reads, copies and flips come between them. An unreported word with one flip is clean again by then, with its setting, unless it's written, copied to or flipped again meanwhile (proved.stet).
 - **A tick's work.** It checks at most one more block of eight words than it takes to cover `words_per_tick`. Each block starts within that many words of the tick's start, so it may look at up to seven words past its own. It decodes at most `words_per_tick` words singly, and no more than it found damaged, apart from the memory's last seven. The quick scan only hands over to that slower work at a block that has a damaged word, or at those last words. A reported word counts as damaged, and the bounds hold however many there are. This counts the checks, and not instructions or time.
-- **The counts** in `stats` start at 0. A read adds just what it returned, and a tick just what it reported and any pass that it finished. Either adds one loss for each word that it starts waiting, and a write adds just a restoration, if it ends a wait. Flips and radiation leave them alone. Losses minus restorations is always the number waiting.
+- **The counts** in `stats` start at 0. A read adds just what it returned, and a tick just what it reported and any pass that it finished. Either adds one loss for each word that it starts waiting, and a write adds just a restoration, if it ends a wait. A copy adds what its reads and then its writes would, and a loss for each other word that it starts waiting. Flips and radiation leave them alone. Losses minus restorations is always the number waiting.
 - **Radiation.** A strike flips just the bit that it names. An exposure returns the number of strikes that it made, and flips just the bits that those named. Neither makes or ends a report, moves the scrubber, or uses a clock or the system's random numbers. How many strikes come, and where they fall, is only tested.
-- **No allocation.** Writes, reads, peeks, flips, ticks, the three questions, strikes and exposures never allocate.
+- **No allocation.** Writes, reads, peeks, flips, ticks, copies, the three questions, strikes and exposures never allocate.
 - **No refusals.** No call panics, except for the mistakes below, for want of memory, or if a count passes 2^63 - 1 (proved.stet).
-- **No hangs.** Making a memory ends, and so does every write, read, peek, flip, tick, question and strike.
+- **No hangs.** Making a memory ends, and so does every write, read, peek, flip, tick, copy, question and strike.
 
 The proofs are about the source, and trust the compiler and Stet's `random`. That an exposure ends isn't proved, and it takes time in proportion to its mean.
 
@@ -122,9 +134,10 @@ The proofs are about the source, and trust the compiler and Stet's `random`. Tha
 - That radiation is repeatable whatever the memory holds, is even and Poisson-distributed, and makes the same strikes as a plain version.
 - That the machine code gives the right answers with AVX-512, with only AVX2, and with neither. test/processors.py runs each version on every single and double flip, on reported words whose bits flip back, and on the control benchmark. It needs Python, objdump and x86-64 Linux, and is reported as skipped on a machine that can't run all three. Nothing tests a build for arm64.
 - That a tick does no other work to speak of. test/work.sh limits the instructions in a tick of the AVX2 version, equally for 6,400 words and 256,000. It's skipped without valgrind.
+- That a copy's time goes by its length, and not the memory's size. test/work.sh limits its instructions, equally for 6,400 words and a million.
 - That the questions are quick. test/work.sh also limits their instructions on the longest ranges of a million words.
-- That a million words are scrubbed 50 times over in seconds, and that no reported word comes back in 300 passes of the built program. test/million.sh also checks the built questions' answers, with up to a million words waiting.
+- That a million words are scrubbed 50 times over in seconds, and that no reported word comes back in 300 passes of the built program. test/million.sh also checks the built questions' answers, with up to a million words waiting, and copies of up to 999,999 words.
 - That passing loop counters to a call doesn't make the compiler copy out the caller's loops (test/callers.py and test/three_flips.sh).
 
 ## What's checked at run time
-An address outside the memory, a range that runs backwards or goes outside the memory, a bit outside 0 to 71, fewer than 1 word a tick, radiation on an empty memory, and a mean that's negative or not finite are the caller's mistakes, and panic. Each has a test.
+An address outside the memory, a range that runs backwards or goes outside the memory, a copy's destination that goes outside it, a bit outside 0 to 71, fewer than 1 word a tick, radiation on an empty memory, and a mean that's negative or not finite are the caller's mistakes, and panic. Each has a test.
