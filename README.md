@@ -4,7 +4,7 @@ Self-correcting memory for a simulated accelerator's magnet settings. Each word 
 
 A word is *reported* when a read returns `:unrecoverable` for it, a tick counts it as unrecoverable, or a copy finds it unrecoverable or has only a lost setting to put in it. It then stays unrecoverable until you write it, whatever flips follow, even ones that put its bits back. For that time it's *waiting*. There are three limits:
 - **A damaged word that nothing has reported isn't waiting,** even if a peek calls it unrecoverable. So a range in which nothing waits may still hold a lost setting, until a read or the scrubber comes to it.
-- **Three or more flips that gather in a word before it's reported may be misread,** and a read or the scrubber may then store a wrong setting that reads as clean.
+- **Three or more flips that gather in a word before it's reported may be misread,** and a read or the scrubber may then store a wrong setting that reads as clean. A copy may do the same, and pass that wrong setting on to its destination.
 - **Radiation reaches only each word's 72 bits,** and not the record of what was reported.
 
 ## Using it
@@ -112,22 +112,31 @@ The system may not supply a new memory's pages until they're first used. If the 
 Reads, writes and ticks are inlined, which can make the function that calls them vector code. There the compiler unrolls any loop of a fixed length whose counter is used in a shift, so two nested loops over `0..64` that write `(1 << a) | (1 << b)` take 25 s to build. To avoid that, put such patterns in a list first, as in `List.filled_by(64, bit => u64(1) << bit)`. Passing a counter to `flip` is fine.
 
 ## What's proved
-- **Reads.** Through any history of writes, reads, ticks, copies and flips, a word that hasn't been reported reads as clean if it has no flip and as corrected if it has one, both with the setting that was last written or copied to it. With two it reads as unrecoverable. A third flip before it's reported ends the promise for that word until it's reported or written. Peeks say the same (proved.stet).
-- **Reports.** Through any such history, every read and peek of a reported word says unrecoverable until a setting is next written or copied to it (proved.stet). Every tick that visits it counts it as unrecoverable, and never as repaired.
-- **Waiting words.** Both counts are exactly the number of words, in the memory or the range, that have been reported and not written since. `lowest_waiting_in` gives the lowest of them, and none only if there are none. A walk ends, and meets each of them once and no other word, whichever of them you write as you find them (proved.stet). The questions can only read the memory, so they change nothing.
+A word with three or more flips before it's reported can pass for one with a single flip, or none. Reads, ticks and copies then treat it as that, so they may "repair" it to a wrong setting, count the repair, and copy the wrong setting to a word that was never hit. Nothing below promises the right setting for such a word, or for its copies, until they're written afresh.
+
+- **Reads.** A word that hasn't been reported reads as clean if it has no flip, and as corrected if it has one. Either way, you get the setting that was last written or copied to it. With two flips it reads as unrecoverable. Peeks say the same. This holds through any history of writes, reads, ticks, copies and flips.
+- **Reports.** Through any such history, a reported word reads and peeks as unrecoverable until a setting is written or copied to it. Every tick that visits it counts it as unrecoverable, and never as repaired.
+- **Waiting words.** `waiting` and `waiting_in` count exactly the words that have been reported and not written since. `lowest_waiting_in` gives the lowest of them, and none only if there are none. A walk through a range ends, and meets each of its waiting words once and no other word, even if you write some as you find them. Asking changes nothing.
 - **Lost words.** Reads and ticks leave every bit of an unrecoverable word as it is, whether it has two flips or was reported earlier.
-- **Other words.** A write, a read or a flip changes no other word, nor whether that's reported, and doesn't move the scrubber.
-- **A copy** leaves each destination word clean with the setting that its source held before the call, or waiting if that was unrecoverable, however the ranges overlap. It returns exactly how many had a setting. Outside its destination, it only does to its source what reads would, so it changes no setting there, and it doesn't move the scrubber. It makes one read for each word of the range, and one write for each setting.
-- **A tick** starts where the last one ended, covers `words_per_tick` words or what's left of the pass, repairs every single flip in those that haven't been reported, changes nothing else in the stored words, and ends. It reports exactly how many of them it repaired, how many are unrecoverable, and how many of those weren't waiting before.
-- **A pass.** From any place, `size / words_per_tick` ticks, rounded up, visit each word exactly once, whatever writes, reads, copies and flips come between them. An unreported word with one flip is clean again by then, with its setting, unless it's written, copied to or flipped again meanwhile (proved.stet).
-- **A tick's work.** It checks at most one more block of eight words than it takes to cover `words_per_tick`. Each block starts within that many words of the tick's start, so it may look at up to seven words past its own. It decodes at most `words_per_tick` words singly, and no more than it found damaged, apart from the memory's last seven. The quick scan only hands over to that slower work at a block that has a damaged word, or at those last words. A reported word counts as damaged, and the bounds hold however many there are. This counts the checks, and not instructions or time.
-- **The counts** in `stats` start at 0. A read adds just what it returned, and a tick just what it reported and any pass that it finished. Either adds one loss for each word that it starts waiting, and a write adds just a restoration, if it ends a wait. A copy adds what its reads and then its writes would, and a loss for each other word that it starts waiting. Flips and radiation leave them alone. Losses minus restorations is always the number waiting.
-- **Radiation.** A strike flips just the bit that it names. An exposure returns the number of strikes that it made, and flips just the bits that those named. Neither makes or ends a report, moves the scrubber, or uses a clock or the system's random numbers. How many strikes come, and where they fall, is only tested.
-- **No allocation.** Writes, reads, peeks, flips, ticks, copies, the three questions, strikes and exposures never allocate.
-- **No refusals.** No call panics, except for the mistakes below, for want of memory, or if a count passes 2^63 - 1 (proved.stet).
+- **Other words.** A write, a read or a flip changes no other word or its report, and doesn't move the scrubber.
+- **A copy** gives each destination word the setting that a read of its source would have given before the call, however the ranges overlap. That word is then clean, or waiting if its source was unrecoverable. The copy returns exactly how many words got a setting. Outside its destination, it only repairs or reports source words, as reads would. It doesn't move the scrubber.
+- **A tick** starts where the last one ended, and covers `words_per_tick` words or what's left of the pass. Among those, it repairs each unreported word that has one flip, and reports each that's unrecoverable. No other word in the memory changes. Its counts of repaired, unrecoverable and new words are exact.
+- **A pass.** From any place, `size / words_per_tick` ticks, rounded up, visit each word exactly once, whatever writes, reads, copies and flips come between them. An unreported word with one flip is clean again by then, with its setting, unless it's written, copied to or flipped again meanwhile.
+- **Bounded work.** These limits count steps, and not instructions or time.
+  - A tick checks words in blocks of eight. However many are lost, it checks at most one more block than it takes to cover `words_per_tick`, and looks at most seven words past that many.
+  - It decodes at most `words_per_tick` words one by one, and no more than it repairs or finds unrecoverable, apart from the memory's last seven.
+  - A copy makes one read for each source word, and one write for each setting.
+- **The counts** in `stats` start at 0, and are exact. Losses minus restorations is always the number waiting.
+  - A read counts what it returned, and a tick counts what it found and any pass that it finished. Each also counts a loss for every word that it leaves newly waiting.
+  - A write counts a restoration if it ends a wait.
+  - A copy counts as its reads and then its writes would, and adds a loss for each destination that begins to wait for a lost source.
+  - Flips and radiation count nothing.
+- **Radiation.** A strike flips just the bit that it names. An exposure flips just the bits that its strikes name, and returns how many strikes it made. Neither makes or ends a report, moves the scrubber, or uses a clock or the system's random numbers. How many strikes come, and where they fall, is only tested.
+- **No allocation.** Writes, reads, peeks, flips, ticks, copies, strikes, exposures and the three questions about waiting words never allocate.
+- **No refusals.** No call panics, except for the mistakes under "What's checked at run time", for want of memory, or if a count passes 2^63 - 1. This takes a memory's size and `words_per_tick` to be of type `Size`, which runs from 0 to 2^56. Any other number, such as `Int.max_value()`, panics.
 - **No hangs.** Making a memory ends, and so does every write, read, peek, flip, tick, copy, question and strike.
 
-The proofs are about the source, and trust the compiler and Stet's `random`. That an exposure ends isn't proved, and it takes time in proportion to its mean.
+The claims about single calls are in magnets.stet and radiation.stet, and those about several are in proved.stet. The proofs are about the source, and trust the compiler and Stet's `random`. That an exposure ends isn't proved, and it takes time in proportion to its mean.
 
 ## What's only tested
 - What three or more flips in an unreported word read as, against a plain memory (tests/plain_memory.tests).
