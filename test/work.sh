@@ -1,7 +1,8 @@
 #!/bin/sh
 # Counts the instructions that a tick runs, which unlike its time is the same on every run. The
 # claims limit the blocks and words that a tick checks, and this catches work of any other kind.
-# It does the same for copies and the questions about a range, to catch one that looks at every word.
+# It does the same for copies and the questions about a range, to catch one that looks at every word,
+# and for reads, peeks and writes, to catch one that isn't inlined in its caller's loop.
 #
 # The limits leave some room above what the code for AVX2 takes, which is what valgrind runs.
 set -e
@@ -13,9 +14,10 @@ fi
 stet build tests/tick_work.stet -o tmp/tick_work
 stet build tests/question_work.stet -o tmp/question_work
 stet build tests/copy_work.stet -o tmp/copy_work
+stet build tests/access_work.stet -o tmp/access_work
 
 # Prints the instructions in a run of a program with four arguments. The last is how many ticks,
-# questions or copies it makes. That's padded, so that reading it always costs the same.
+# questions, copies or rounds it makes. That's padded, so that reading it always costs the same.
 count() {
   valgrind --tool=callgrind --callgrind-out-file=tmp/work.out --quiet \
     "$1" "$2" "$3" "$4" "$(printf %06d "$5")" || exit 1
@@ -80,3 +82,11 @@ done <<'END'
 1000 0 100000
 1000 1 100000
 END
+
+# As calls that aren't inlined, these three take over twice their limit.
+limit=58
+before=$(count tmp/access_work 16 1 2 0)
+after=$(count tmp/access_work 16 1 2 100)
+each=$(((after - before) / 200))
+echo "a read, a write and a peek: $each of $limit"
+[ "$each" -gt 0 ] && [ "$each" -le "$limit" ]
