@@ -20,7 +20,7 @@
 - A bit that flips twice is back as it was, and counts as no flip, unless its word has been reported.
 - "Allocate nothing" means the heap, and not the pages that the system supplies as a new memory is first used.
 - An exposure's mean has no upper limit. A strike takes about 20 ns, so a mean such as 1e18 in effect hangs.
-- Reads, writes and ticks stay inlined, since their speed is worth the slow builds that README.md describes.
+- A thousand writes or reads in a row must check and build in seconds, even if that costs the control benchmark up to a tenth of its speed. Ticks stay inlined, since their speed is worth the slow builds that README.md describes.
 - Apart from losses and restorations, `stats` counts sightings and not words: an unrecoverable word counts again at each read and each pass until it's written. A flip that's overwritten before anything sees it isn't counted.
 - An empty range that lies past the memory's end, such as 17 to 17 in 16 words, is outside the memory, and panics.
 - A copy counts as if it read its whole source before it wrote anything. So where the ranges overlap, a word with two unseen flips that gets a good setting is both a loss and a restoration.

@@ -109,7 +109,14 @@ These are averages over many calls. In the slowest of the seven runs, the worst 
 
 The system may not supply a new memory's pages until they're first used. If the first ticks and writes have to be as quick as later ones, write every word beforehand.
 
-Reads, writes and ticks are inlined, which can make the function that calls them vector code. There the compiler unrolls any loop of a fixed length whose counter is used in a shift, so two nested loops over `0..64` that write `(1 << a) | (1 << b)` take 25 s to build. To avoid that, put such patterns in a list first, as in `List.filled_by(64, bit => u64(1) << bit)`. Passing a counter to `flip` is fine.
+These times rely on the compiler inlining reads, writes and peeks, as it does in a loop with up to about twenty of them. Any that it doesn't inline take about twice as long.
+
+## Build times
+A function with 1,024 writes, reads or peeks in a row checks and builds in 1 to 2 s, and again after an edit. The other calls are about as quick, apart from ticks. These take longer:
+- **Ticks in a row.** Each is always inlined, for its speed, so 100 take 5 s and 1,024 take about 85 s. Put them in a loop, as in `for _ in 0..1024 { _ = memory.tick() }`.
+- **A thousand lines that each have an `if`, or pass the memory to a function of yours,** take 15 to 60 s, even if their only other calls are flips. Loop over a list instead.
+
+Reads, writes, peeks and ticks make the function that calls them vector code, where the compiler may unroll a loop of a fixed length whose counter is used in a shift. Two nested loops over `0..64` that write `(1 << a) | (1 << b)` still build in 1 to 2 s.
 
 ## What's proved
 A word with three or more flips before it's reported can pass for one with a single flip, or none. Reads, ticks and copies then treat it as that, so they may "repair" it to a wrong setting, count the repair, and copy the wrong setting to a word that was never hit. Nothing below promises the right setting for such a word, or for its copies, until they're written afresh.
@@ -144,9 +151,11 @@ The claims about single calls are in magnets.stet and radiation.stet, and those 
 - That the machine code gives the right answers with AVX-512, with only AVX2, and with neither. test/processors.py runs each version on every single and double flip, on reported words whose bits flip back, and on the control benchmark. It needs Python, objdump and x86-64 Linux, and is reported as skipped on a machine that can't run all three. Nothing tests a build for arm64.
 - That a tick does no other work to speak of. test/work.sh limits the instructions in a tick of the AVX2 version, equally for 6,400 words and 256,000. It's skipped without valgrind.
 - That a copy's time goes by its length, and not the memory's size. test/work.sh limits its instructions, equally for 6,400 words and a million.
+- That reads, writes and peeks are inlined in a caller's loops. test/work.sh limits their instructions too.
 - That the questions are quick. test/work.sh also limits their instructions on the longest ranges of a million words.
 - That a million words are scrubbed 50 times over in seconds, and that no reported word comes back in 300 passes of the built program. test/million.sh also checks the built questions' answers, with up to a million words waiting, and copies of up to 999,999 words.
 - That passing loop counters to a call doesn't make the compiler copy out the caller's loops (test/callers.py and test/three_flips.sh).
+- That 1,024 of any call in a row check and build in seconds, and so does a loop of ticks (test/long_callers.py).
 
 ## What's checked at run time
 An address outside the memory, a range that runs backwards or goes outside the memory, a copy's destination that goes outside it, a bit outside 0 to 71, fewer than 1 word a tick, radiation on an empty memory, and a mean that's negative or not finite are the caller's mistakes, and panic. Each has a test.

@@ -6,6 +6,7 @@
 
 part proofs/hamming
 
+import hint
 import cpu/simd512
 
 pub const value_bits = 64
@@ -147,6 +148,8 @@ pub inline fn Word.syndrome(self) -> u8 { check_bits(@value) ^ @check }
 pub inline fn Word.decode(self) -> Reading {
   if check_bits(@value) == @check { return :clean(@value) }
 
+  // The hint keeps a read's usual path short enough to be inlined in a caller's loop.
+  hint.cold_path()
   bit = flipped_bit_of[@syndrome()] else return :unrecoverable
   :corrected(@flipped(bit).value)
 }

@@ -11,6 +11,8 @@ must only panic explicitly
 
 part proofs/magnets
 
+import hint
+import cpu/simd512
 import ./hamming { encode }
 import ./scan
 import ./words { Words }
@@ -101,8 +103,11 @@ pub fn Memory.new(size: Size, words_per_tick: WordsPerTick = 8) -> Memory {
 // The number of words. Their addresses start at 0.
 pub fn Memory.size(self) -> Size { @words.size() }
 
-// `write`, `read`, `peek` and `tick` are inline so that a caller's loop gets their vector
-// instructions, and tests the processor once and not on every call.
+// `write`, `read`, `peek` and `tick` are inline so that their caller becomes vector code, and tests
+// the processor once and not on every call. But an inline function's guards are proved again at
+// each call, which takes minutes for a thousand. So the first three leave their work to a function
+// that isn't inline. The compiler still inlines that in a loop if it's short, not counting branches
+// that are marked as cold. A tick is too long for that.
 
 // Stores a setting with fresh check bits, whatever had happened to the word before. This ends any
 // report of it.
@@ -115,6 +120,13 @@ pub inline fn Memory.write(edit self, address: Size, setting: u64) {
   claim terminates
   claim never panics
   claim never allocates
+
+  simd512.enable()
+  @write_word(address, setting)
+}
+
+simd fn Memory.write_word(edit self, address: Size, setting: u64) {
+  require address < @size()
 
   if @words.write(address, setting) { @stats.restorations += 1 }
 }
@@ -132,14 +144,23 @@ pub inline fn Memory.read(edit self, address: Size) -> Reading {
   claim never panics except [add_to_count]
   claim never allocates
 
-  reading = @peek(address)
+  simd512.enable()
+  @read_word(address)
+}
+
+simd fn Memory.read_word(edit self, address: Size) -> Reading {
+  require address < @size()
+
+  reading = @words.peek(address)
   match reading {
     :clean(_) => {}
     :corrected(setting) => {
+      hint.cold_path()
       @words.repair(address, setting)
       @stats.corrected_reads = add_to_count(@stats.corrected_reads, 1)
     }
     :unrecoverable => {
+      hint.cold_path()
       if @words.report(address) { @stats.losses = add_to_count(@stats.losses, 1) }
       @stats.unrecoverable_reads = add_to_count(@stats.unrecoverable_reads, 1)
     }
@@ -156,6 +177,13 @@ pub inline fn Memory.peek(self, address: Size) -> Reading {
   claim terminates
   claim never panics
   claim never allocates
+
+  simd512.enable()
+  @peek_word(address)
+}
+
+simd fn Memory.peek_word(self, address: Size) -> Reading {
+  require address < @size()
 
   @words.peek(address)
 }
