@@ -1,0 +1,81 @@
+#!/usr/bin/env python3
+# Runs README.md's example, since callers copy it, as it stands and with damage put in.
+import re
+import subprocess
+import sys
+from pathlib import Path
+
+folder = Path("tmp/example")
+
+example = re.search(r"```stet\n(.*?)```", Path("README.md").read_text(), re.DOTALL)[1]
+example = example.replace("lab/magnets/radiation", "../../radiation").replace("lab/", "")
+
+# The places where lines are put in.
+before_copy = "  // Save the first sector's settings"
+before_loop = "  for _ in 0..1000 {"
+before_exposure = "    _ = radiation.expose("
+
+
+def changed(source, old, new):
+    if source.count(old) != 1:
+        sys.exit(f"README.md's example should have {old!r} once")
+    return source.replace(old, new)
+
+
+def with_lines(source, place, lines):
+    indent = place[: -len(place.lstrip())]
+    return changed(source, place, "".join(f"{indent}{line}\n" for line in lines) + place)
+
+
+def build(name, source):
+    (folder / f"{name}.stet").write_text(source)
+    subprocess.run(["stet", "build", folder / f"{name}.stet", "-o", folder / name], check=True)
+
+
+def run(name, *args):
+    return subprocess.check_output([folder / name, *args], text=True, timeout=60).splitlines()
+
+
+def expect(name, source, output):
+    build(name, source)
+    if (printed := run(name)) != output:
+        sys.exit(f"{name} printed {printed}, and not {output}")
+
+
+def two_flips(address):
+    return [f"memory.flip({address}, 0)", f"memory.flip({address}, 1)"]
+
+
+folder.mkdir(parents=True, exist_ok=True)
+
+expect("as_it_stands", example, [
+    "alarm: 1 more lost, 1 waiting",
+    "magnet 7 is set to 1500",
+    "the scrubber repaired 113 flips",
+    "1 settings were lost, and 1 restored",
+])
+
+# This has no radiation, and marks where its first two ticks begin.
+quiet = changed(example, "memory, 0.1)", "memory, 0.0)")
+marks = ['if memory.stats.passes == 0 and memory.cursor <= 8 { Console.print("tick") }']
+quiet = with_lines(quiet, before_exposure, marks)
+
+expect("lost_by_read", with_lines(quiet, before_loop, two_flips(500) + ["_ = memory.read(500)"]), [
+    "tick",
+    "alarm: 1 more lost, 1 waiting",
+    "tick",
+    "magnet 7 is set to 1500",
+    "the scrubber repaired 0 flips",
+    "1 settings were lost, and 1 restored",
+])
+
+expect("lost_by_copy", with_lines(quiet, before_copy, two_flips(7)), [
+    "the bank lacks a lost setting",
+    "tick",
+    "alarm: 2 more lost, 2 waiting",
+    "hold the beam out of the first sector",
+    "tick",
+    "magnet 7 is set to 1500",
+    "the scrubber repaired 0 flips",
+    "2 settings were lost, and 2 restored",
+])
