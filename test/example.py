@@ -14,6 +14,7 @@ example = example.replace("lab/magnets/radiation", "../../radiation").replace("l
 before_copy = "  // Save the first sector's settings"
 before_loop = "  for _ in 0..1000 {"
 before_exposure = "    _ = radiation.expose("
+before_last_read = "  match memory.read(7) {"
 
 
 def changed(source, old, new):
@@ -79,3 +80,45 @@ expect("lost_by_copy", with_lines(quiet, before_copy, two_flips(7)), [
     "the scrubber repaired 0 flips",
     "2 settings were lost, and 2 restored",
 ])
+
+# Whatever finds a loss, and whenever, the alarm tells of it once, by the next tick.
+disturbed = "import random\n" + example + """
+// Now and then this gives a word two flips, which a read or a copy may find before a tick does.
+fn disturb(edit memory: Memory, edit rng: random.Rng) {
+  while rng.chance(0.3) {
+    address = if rng.chance(0.3) { 7 } else { rng.below(memory.size()) }
+    memory.flip(address, 0)
+    memory.flip(address, 1)
+    match rng.below(3) {
+      0 => _ = memory.read(address)
+      1 => _ = memory.copy_range(address, address + 1, to: rng.below(memory.size()))
+      else => {}
+    }
+  }
+}
+"""
+new_rng = 'var rng = random.new(Env.args()[0].to_u64() else panic("the seed isn\'t a number"))'
+disturb = "disturb(edit memory, edit rng)"
+count = 'Console.print("{memory.stats.losses} settings were lost so far")'
+disturbed = with_lines(disturbed, before_copy, [new_rng, disturb])
+disturbed = with_lines(disturbed, before_loop, [disturb])
+disturbed = with_lines(disturbed, before_exposure, [count, disturb])
+disturbed = with_lines(disturbed, before_last_read, [count, disturb])
+build("disturbed", disturbed)
+
+for seed in range(100):
+    told, counts = 0, []
+    for line in run("disturbed", f"{seed}"):
+        if alarm := re.match(r"alarm: ([1-9]\d*) more lost", line):
+            told += int(alarm[1])
+        elif lost := re.match(r"(\d+) settings were lost", line):
+            counts.append((told, int(lost[1])))
+        elif line.startswith("alarm"):
+            sys.exit(f"With seed {seed}, the alarm sounded for no loss: {line}")
+
+    # There's a count before the first tick, one after each, and one at the end.
+    if len(counts) != 1002:
+        sys.exit(f"With seed {seed}, the example printed {len(counts)} counts")
+    for step, (told, lost) in enumerate(counts[1:], start=1):
+        if told != lost:
+            sys.exit(f"With seed {seed}, alarms had told of {told} of {lost} losses at step {step}")
