@@ -19,6 +19,7 @@
 - A tick never wraps around, so the last one of a pass may be short. A pass takes `size / words_per_tick` ticks, rounded up. An empty memory finishes a pass on every tick.
 - A bit that flips twice is back as it was, and counts as no flip, unless its word has been reported.
 - "Allocate nothing" means the heap, and not the pages that the system supplies as a new memory is first used.
+- The alarm in README.md's example tells of every loss once, by the next tick, whether a read, a tick or a copy found it. It's checked again after the last read, which no tick follows.
 - An exposure's mean has no upper limit. A strike takes about 20 ns, so a mean such as 1e18 in effect hangs.
 - A thousand writes or reads in a row must check and build in seconds, even if that costs the control benchmark up to a tenth of its speed. Ticks stay inlined, since their speed is worth the slow builds that README.md describes.
 - Apart from losses and restorations, `stats` counts sightings and not words: an unrecoverable word counts again at each read and each pass until it's written. A flip that's overwritten before anything sees it isn't counted.

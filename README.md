@@ -14,8 +14,15 @@ Add the package to your program with `stet add PATH/TO/THIS/FOLDER lab/magnets`.
 import lab/magnets { Memory }
 import lab/magnets/radiation { Radiation }
 
+// Tells of each loss once, whether a read, a tick or a copy found it.
+fn check_alarm(memory: Memory, edit losses_told: Int) {
+  more = memory.stats.losses - losses_told
+  if more > 0 { Console.print("alarm: {more} more lost, {memory.waiting()} waiting") }
+  losses_told = memory.stats.losses
+}
+
 fn main() {
-  var memory = Memory.new(1024, words_per_tick: 8)
+  var memory = Memory.new(1024, words_per_tick: 8), losses_told = 0
   memory.write(7, 1500)
 
   // Save the first sector's settings to a spare bank.
@@ -24,8 +31,8 @@ fn main() {
   var radiation = Radiation.new(42)
   for _ in 0..1000 {
     _ = radiation.expose(edit memory, 0.1)  // On average, one strike in ten ticks.
-    scrub = memory.tick()
-    if scrub.new > 0 { Console.print("alarm: {scrub.new} more lost, {memory.waiting()} waiting") }
+    _ = memory.tick()
+    check_alarm(memory, edit losses_told)
     if memory.waiting_in(0, 128) > 0 { Console.print("hold the beam out of the first sector") }
 
     var start = 0
@@ -40,6 +47,7 @@ fn main() {
     :unrecoverable => Console.print("magnet 7 needs a fresh setting")
   }
 
+  check_alarm(memory, edit losses_told)  // That read may have found a loss too.
   Console.print("the scrubber repaired {memory.stats.scrub_repairs} flips")
   Console.print("{memory.stats.losses} settings were lost, and {memory.stats.restorations} restored")
 }
@@ -51,7 +59,7 @@ fn main() {
 | `write(address, setting)` | Stores a u64, and ends that word's wait, if it has one. For an F64, store `x.bits()`. |
 | `read(address)` | Returns `:clean(setting)`, `:corrected(setting)` or `:unrecoverable`, and repairs a word that it corrected. |
 | `peek(address)` | Returns the same, but repairs, reports and counts nothing. |
-| `tick()` | Scrubs the next words. Returns their range, how many were `repaired`, how many are `unrecoverable`, and how many of those are `new`, meaning that they weren't waiting before. One that a read reported first isn't new, so watch `stats.losses` to hear of every loss. |
+| `tick()` | Scrubs the next words. Returns their range, how many were `repaired`, how many are `unrecoverable`, and how many of those are `new`, meaning that they weren't waiting before. One that a read or a copy reported first isn't new, so watch `stats.losses` to hear of every loss, as the example does. |
 | `copy_range(start, end, to)` | Copies the settings from `start` up to but not including `end`, in order, to the words from `to` on. Returns how many it copied, which leaves out any that were lost. See below. |
 | `waiting()` | Returns how many words are waiting in the whole memory. |
 | `waiting_in(start, end)` | Returns how many are waiting in a range, which includes `start`, leaves out `end`, and may be empty. |
@@ -147,6 +155,7 @@ The claims about single calls are in magnets.stet and radiation.stet, and those 
 
 ## What's only tested
 - What three or more flips in an unreported word read as, against a plain memory (tests/plain_memory.tests).
+- That the example's alarm tells of every loss once, by the next tick. test/example.py runs it with words lost at random points.
 - That radiation is repeatable whatever the memory holds, is even and Poisson-distributed, and makes the same strikes as a plain version.
 - That the machine code gives the right answers with AVX-512, with only AVX2, and with neither. test/processors.py runs each version on every single and double flip, on reported words whose bits flip back, and on the control benchmark. It needs Python, objdump and x86-64 Linux, and is reported as skipped on a machine that can't run all three. Nothing tests a build for arm64.
 - That a tick does no other work to speak of. test/work.sh limits the instructions in a tick of the AVX2 version, equally for 6,400 words and 256,000. It's skipped without valgrind.
