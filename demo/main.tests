@@ -19,3 +19,34 @@ test "the demo shows each reading, and that a faster scrubber loses fewer settin
 
     """
 }
+
+// The slow scrubbers are the ones that go wrong, and in different numbers.
+test "at any slow rate, a row's last cell counts every magnet that would get a wrong current" {
+  words_per_tick = each(1..=5)
+  var stdout = FakeStdout.new()
+  with Console = edit stdout { run_beam(words_per_tick) }
+
+  // The same beam, after which the control room reads each magnet.
+  var memory = Memory.new(magnet_count, words_per_tick), radiation = Radiation.new(2027)
+  for magnet in 0..magnet_count { memory.write(magnet, planned_current(magnet).bits()) }
+  for _ in 0..ticks {
+    _ = radiation.expose(edit memory, strikes_per_tick)
+    scrub = memory.tick()
+    for magnet in scrub.start..scrub.end {
+      if memory.peek(magnet) is :unrecoverable {
+        memory.write(magnet, planned_current(magnet).bits())
+      }
+    }
+  }
+
+  var wrong = 0
+  for magnet in 0..magnet_count {
+    planned = planned_current(magnet).bits()
+    reading = memory.read(magnet)
+    wrong += Int(
+      reading != :clean(planned) and reading != :corrected(planned) and reading != :unrecoverable
+    )
+  }
+
+  expect stdout.out.utf8_lossy().words().last() == "{wrong}"
+}
