@@ -70,7 +70,7 @@ fn main() {
 | `strike(edit memory)` | Flips one stored bit, each as likely as any other, and says which. |
 | `expose(edit memory, mean_strikes)` | Makes a Poisson-distributed number of strikes, and says how many. |
 
-demo/main.stet is a control program that rewrites lost settings, and compares scrubbers of several speeds under the same radiation. To run it:
+demo/main.stet is a control program that rewrites lost settings, and compares scrubbers of several speeds under the same radiation. Its last column counts the magnets that end with a wrong setting, which the memory's own statistics can't show. To run it:
 
     stet build demo/main.stet -o tmp/demo && tmp/demo
 

@@ -56,7 +56,22 @@ fn run_beam(words_per_tick: Size) {
     "{strikes}",
     "{memory.stats.scrub_repairs}",
     "{memory.stats.restorations}",
+    "{count_wrong(memory)}",
   ])
+}
+
+// How many magnets would be given a number other than their setting. The memory can't tell, so this
+// compares each with the plan.
+fn count_wrong(memory: Memory) -> Int {
+  var wrong = 0
+  for magnet in 0..memory.size() {
+    match memory.peek(magnet) {
+      :clean(bits) | :corrected(bits) => wrong += Int(bits != planned_current(magnet).bits())
+      :unrecoverable => {}
+    }
+  }
+
+  wrong
 }
 
 fn print_row(cells: [Text]) {
@@ -68,6 +83,9 @@ fn main() {
   Console.print(
     "\n{magnet_count.with_commas()} magnets in the beam for {ticks.with_commas()} ticks:"
   )
-  print_row(["words a tick", "strikes", "repaired", "rewritten"])
+  print_row(["words a tick", "strikes", "repaired", "rewritten", "wrong"])
   for words_per_tick in [1, 4, 16, 64] { run_beam(words_per_tick) }
+  Console.print(
+    "A magnet goes wrong when three or more flips gather between scrubs and pass for one or none."
+  )
 }

@@ -15,7 +15,7 @@ test "the demo shows each reading, and that a faster scrubber loses fewer settin
                  4          4901          4781            51             0
                 16          4901          4873            13             0
                 64          4901          4892             4             0
-    A magnet ends up wrong when three or more flips gather between scrubs, and pass for one or none.
+    A magnet goes wrong when three or more flips gather between scrubs and pass for one or none.
 
     """
 }
@@ -49,4 +49,13 @@ test "at any slow rate, a row's last cell counts every magnet that would get a w
   }
 
   expect stdout.out.utf8_lossy().words().last() == "{wrong}"
+}
+
+// Three of these flips read as corrected, and four as clean.
+test "a magnet is wrong if it's misread in any way, and not if it's corrected or lost" {
+  flips = each(0..=4)
+  var memory = Memory.new(2)
+  for magnet in 0..2 { memory.write(magnet, planned_current(magnet).bits()) }
+  for bit in 0..flips { memory.flip(1, bit) }
+  expect count_wrong(memory) == Int(flips >= 3)
 }
