@@ -1,7 +1,4 @@
 # Notes
-## Open questions
-- **What should a copy do with a source word that's unrecoverable?** The ticket doesn't say, and by rules 2 and 3 there's no setting to give. Here the loss goes across: that word's destination waits too, the rest are copied, and the count leaves it out. The cost is that the destination's old setting is gone, as after any copy, so saving a lost live setting loses the bank's older one. The alternative is to leave that destination alone. But then a magnet would read as clean with the last energy's setting, and if the ranges overlap, nothing might be left waiting to show which one.
-
 ## Rules that must always hold
 1. A word that hasn't been reported since I wrote it, and has one flip or none, check bits included, reads back as I wrote it, whatever happens to other words. I'm told whether it had a flip.
 2. A setting with two flipped bits is always reported as unrecoverable, and I'm never given a number for it.

@@ -2,9 +2,10 @@
 
 Self-correcting memory for a simulated accelerator's magnet settings. Each word is a 64-bit setting, stored with the 8 check bits of an extended Hamming (72, 64) code. One flipped bit is corrected and two are detected. On each tick, a scrubber repairs the next few words before a second flip can join the first.
 
-A word is *reported* when a read returns `:unrecoverable` for it, a tick counts it as unrecoverable, or a copy finds it unrecoverable or has only a lost setting to put in it. It then stays unrecoverable until you write it, whatever flips follow, even ones that put its bits back. For that time it's *waiting*. There are three limits:
+A word is *reported* when a read returns `:unrecoverable` for it, a tick counts it as unrecoverable, or a copy finds it unrecoverable or has only a lost setting to put in it. It then stays unrecoverable until you write it, whatever flips follow, even ones that put its bits back. For that time it's *waiting*. There are four limits:
 - **A damaged word that nothing has reported isn't waiting,** even if a peek calls it unrecoverable. So a range in which nothing waits may still hold a lost setting, until a read or the scrubber comes to it.
 - **Three or more flips that gather in a word before it's reported may be misread,** and a read or the scrubber may then store a wrong setting that reads as clean. A copy may do the same, and pass that wrong setting on to its destination.
+- **Such misreading is common when the flips lie side by side,** as when one particle upsets several cells. Among a setting's 64 bits, all 62 runs of three give a wrong setting, as corrected. Of the 61 runs of four, 31 give a wrong setting, as clean, and 30 are unrecoverable. The statistics may show nothing: write 1500 and flip bits 0 to 3, and it reads as clean 1491, with every count at 0. The package's own radiation strikes one bit at a time, so it doesn't model such a particle.
 - **Radiation reaches only each word's 72 bits,** and not the record of what was reported.
 
 ## Using it
@@ -55,7 +56,7 @@ fn main() {
 
 | Call | What it does |
 |-|-|
-| `Memory.new(size, words_per_tick)` | Makes `size` words that hold 0, at 9 bytes and just over 1.5 bits each. `words_per_tick` is 8 if it's left out. |
+| `Memory.new(size, words_per_tick)` | Makes `size` words that hold 0, at 9 bytes and just over 1.5 bits each. `words_per_tick` is from 1 to 2^56, and 8 if it's left out. Pass `size` to scrub the whole memory in each tick. |
 | `write(address, setting)` | Stores a u64, and ends that word's wait, if it has one. For an F64, store `x.bits()`. |
 | `read(address)` | Returns `:clean(setting)`, `:corrected(setting)` or `:unrecoverable`, and repairs a word that it corrected. |
 | `peek(address)` | Returns the same, but repairs, reports and counts nothing. |
@@ -65,7 +66,7 @@ fn main() {
 | `waiting_in(start, end)` | Returns how many are waiting in a range, which includes `start`, leaves out `end`, and may be empty. |
 | `lowest_waiting_in(start, end)` | Returns the lowest waiting address in such a range, or none. Asking again from just past each answer walks through them all in rising order, even if you write each as you go. |
 | `stats` | Counts corrected and unrecoverable reads, the scrubber's repairs, its visits to unrecoverable words, and its passes. It also counts `losses`, the times that a word began to wait, and `restorations`, the writes that ended a wait. |
-| `flip(address, bit)` | Flips one bit. 0 to 63 are the setting's, and 64 to 71 are the check bits. |
+| `flip(address, bit)` | Flips one bit. 0 to 63 are the setting's, and 64 to 71 are the check bits. Three or more side by side are often misread, as above. |
 | `Radiation.new(seed)` | Makes a repeatable source of flips. |
 | `strike(edit memory)` | Flips one stored bit, each as likely as any other, and says which. |
 | `expose(edit memory, mean_strikes)` | Makes a Poisson-distributed number of strikes, and says how many. |
@@ -148,13 +149,13 @@ A word with three or more flips before it's reported can pass for one with a sin
   - Flips and radiation count nothing.
 - **Radiation.** A strike flips just the bit that it names. An exposure flips just the bits that its strikes name, and returns how many strikes it made. Neither makes or ends a report, moves the scrubber, or uses a clock or the system's random numbers. How many strikes come, and where they fall, is only tested.
 - **No allocation.** Writes, reads, peeks, flips, ticks, copies, strikes, exposures and the three questions about waiting words never allocate.
-- **No refusals.** No call panics, except for the mistakes under "What's checked at run time", for want of memory, or if a count passes 2^63 - 1. This takes a memory's size and `words_per_tick` to be of type `Size`, which runs from 0 to 2^56. Any other number, such as `Int.max_value()`, panics.
+- **No refusals.** No call panics, except for the mistakes under "What's checked at run time", for want of memory, or if a count passes 2^63 - 1.
 - **No hangs.** Making a memory ends, and so does every write, read, peek, flip, tick, copy, question and strike.
 
 The claims about single calls are in magnets.stet and radiation.stet, and those about several are in proved.stet. The proofs are about the source, and trust the compiler and Stet's `random`. That an exposure ends isn't proved, and it takes time in proportion to its mean.
 
 ## What's only tested
-- What three or more flips in an unreported word read as, against a plain memory (tests/plain_memory.tests).
+- What three or more flips in an unreported word read as, against a plain memory (tests/plain_memory.tests), and the figures for neighboring flips (magnets.tests).
 - That the example's alarm tells of every loss once, by the next tick. test/example.py runs it with words lost at random points.
 - That radiation is repeatable whatever the memory holds, is even and Poisson-distributed, and makes the same strikes as a plain version.
 - That the machine code gives the right answers with AVX-512, with only AVX2, and with neither. test/processors.py runs each version on every single and double flip, on reported words whose bits flip back, and on the control benchmark. It needs Python, objdump and x86-64 Linux, and is reported as skipped on a machine that can't run all three. Nothing tests a build for arm64.
@@ -167,4 +168,9 @@ The claims about single calls are in magnets.stet and radiation.stet, and those 
 - That 1,024 of any call in a row check and build in seconds, and so does a loop of ticks (test/long_callers.py).
 
 ## What's checked at run time
-An address outside the memory, a range that runs backwards or goes outside the memory, a copy's destination that goes outside it, a bit outside 0 to 71, fewer than 1 word a tick, radiation on an empty memory, and a mean that's negative or not finite are the caller's mistakes, and panic. Each has a test.
+These are the caller's mistakes, and panic. Each has a test.
+- An address outside the memory, or a bit outside 0 to 71.
+- A range that runs backwards or goes outside the memory, or a copy's destination that goes outside it.
+- A memory's size that's negative or over 2^56.
+- Fewer than 1 word a tick, or more than 2^56, such as `Int.max_value()`. To scrub the whole memory in each tick, pass its size, as in `Memory.new(1024, words_per_tick: 1024)`. Any larger number up to 2^56 does the same, and suits an empty memory too.
+- Radiation on an empty memory, or a mean that's negative or not finite.

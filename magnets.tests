@@ -116,6 +116,33 @@ test "the scrubber can turn three flips into a wrong setting that reads as clean
   expect memory.tick().repaired == 1 and memory.read(0) == :clean(1491)
 }
 
+fn memory_with_neighbors_flipped(first: Int, count: Int) -> Memory {
+  var memory = Memory.new(1)
+  memory.write(0, 1500)
+  for bit in first..first + count { memory.flip(0, bit) }
+  memory
+}
+
+// README.md's warning gives the figures in these three tests.
+test "every run of three neighboring flips gives a wrong setting, as corrected" {
+  memory = memory_with_neighbors_flipped(each(0..62), count: 3)
+  expect memory.peek(0) is :corrected(setting) and setting != 1500
+}
+
+test "about half the runs of four give a wrong setting as clean, and the rest are unrecoverable" {
+  readings = List.filled_by(61, first => memory_with_neighbors_flipped(first, count: 4).peek(0))
+  expect readings.count(reading => reading is :clean(setting) and setting != 1500) == 31
+  expect readings.count(reading => reading is :unrecoverable) == 30
+}
+
+test "four neighboring flips can leave no trace in the counts" {
+  var memory = memory_with_neighbors_flipped(0, count: 4)
+  expect memory.read(0) == :clean(1491) and memory.stats == Stats {}
+
+  _ = memory.tick()
+  expect memory.read(0) == :clean(1491) and memory.stats == Stats { passes: 1 }
+}
+
 type Call = read | peek | write | flip
 
 test "an address outside the memory is refused" {
@@ -146,4 +173,23 @@ test "a scrubber that would never move is refused" {
   sim.allow_panics(1)
   words_per_tick = each(0, -1)
   expect tasks.isolated(() => Memory.new(4, words_per_tick).size()) fails tasks.StopReport { .. }
+}
+
+test "the memory's size, or any more words a tick up to 2^56, scrubs it all in each tick" {
+  var memory = Memory.new(16, words_per_tick: each(16, 17, 1 << 56))
+  for _ in 0..3 {
+    expect memory.tick() == Scrub { start: 0, end: 16, repaired: 0, unrecoverable: 0 }
+  }
+}
+
+test "more than 2^56 words a tick is refused" {
+  sim.allow_panics(1)
+  words_per_tick = each((1 << 56) + 1, Int.max_value())
+  expect tasks.isolated(() => Memory.new(16, words_per_tick).size()) fails tasks.StopReport { .. }
+}
+
+test "a size that's negative or over 2^56 is refused" {
+  sim.allow_panics(1)
+  size = each(-1, (1 << 56) + 1, Int.max_value())
+  expect tasks.isolated(() => Memory.new(size).size()) fails tasks.StopReport { .. }
 }
