@@ -118,7 +118,7 @@ These are averages over many calls. In the slowest of the seven runs, the worst 
 
 The system may not supply a new memory's pages until they're first used. If the first ticks and writes have to be as quick as later ones, write every word beforehand.
 
-These times rely on the compiler inlining reads, writes and peeks, as it does in a loop with up to about twenty of them. Any that it doesn't inline take about twice as long.
+These times rely on the compiler inlining reads, writes and peeks, as it does in a loop with up to about twenty of them. Any that it doesn't inline take two or three times as long.
 
 ## Build times
 A function with 1,024 writes, reads or peeks in a row checks and builds in 1 to 2 s, and again after an edit. The other calls are about as quick, apart from ticks. These take longer:

@@ -6,7 +6,6 @@
 
 part proofs/hamming
 
-import hint
 import cpu/simd512
 
 pub const value_bits = 64
@@ -146,11 +145,11 @@ pub spec fn Word.is_set(self, bit: Bit) -> Bool {
 pub inline fn Word.syndrome(self) -> u8 { check_bits(@value) ^ @check }
 
 pub inline fn Word.decode(self) -> Reading {
-  if check_bits(@value) == @check { return :clean(@value) }
+  // Calling `syndrome` too would make a peek too long to be inlined in a caller's loop.
+  check = check_bits(@value)
+  if check == @check { return :clean(@value) }
 
-  // The hint keeps a read's usual path short enough to be inlined in a caller's loop.
-  hint.cold_path()
-  bit = flipped_bit_of[@syndrome()] else return :unrecoverable
+  bit = flipped_bit_of[check ^ @check] else return :unrecoverable
   :corrected(@flipped(bit).value)
 }
 

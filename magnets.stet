@@ -11,7 +11,6 @@ must only panic explicitly
 
 part proofs/magnets
 
-import hint
 import cpu/simd512
 import ./hamming { encode }
 import ./scan
@@ -105,9 +104,9 @@ pub fn Memory.size(self) -> Size { @words.size() }
 
 // `write`, `read`, `peek` and `tick` are inline so that their caller becomes vector code, and tests
 // the processor once and not on every call. But an inline function's guards are proved again at
-// each call, which takes minutes for a thousand. So the first three leave their work to a function
-// that isn't inline. The compiler still inlines that in a loop if it's short, not counting branches
-// that are marked as cold. A tick is too long for that.
+// each call, which takes minutes for a thousand. So the first three leave their work to functions
+// that aren't inline, and that are each short enough for the compiler to inline in a loop anyway.
+// A read in one piece would be too long for that, and so would a tick's scan.
 
 // Stores a setting with fresh check bits, whatever had happened to the word before. This ends any
 // report of it.
@@ -144,29 +143,25 @@ pub inline fn Memory.read(edit self, address: Size) -> Reading {
   claim never panics except [add_to_count]
   claim never allocates
 
-  simd512.enable()
-  @read_word(address)
+  reading = @peek(address)
+  @repair_or_report(address, reading)
+  reading
 }
 
-simd fn Memory.read_word(edit self, address: Size) -> Reading {
+simd fn Memory.repair_or_report(edit self, address: Size, reading: Reading) {
   require address < @size()
 
-  reading = @words.peek(address)
   match reading {
     :clean(_) => {}
     :corrected(setting) => {
-      hint.cold_path()
       @words.repair(address, setting)
       @stats.corrected_reads = add_to_count(@stats.corrected_reads, 1)
     }
     :unrecoverable => {
-      hint.cold_path()
       if @words.report(address) { @stats.losses = add_to_count(@stats.losses, 1) }
       @stats.unrecoverable_reads = add_to_count(@stats.unrecoverable_reads, 1)
     }
   }
-
-  reading
 }
 
 // Returns what `read` would, but repairs, reports and counts nothing.

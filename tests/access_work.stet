@@ -1,10 +1,8 @@
 // Reads, peeks and writes in two loops, since the compiler would inline any function that had only
 // one caller. test/work.sh counts the instructions that it runs with and without the rounds.
-import hint
 import magnets { Memory }
 
 fn raise(edit memory: Memory, address: Size, rounds: Int) {
-  hint.no_inline()
   for _ in 0..rounds {
     :clean(setting) = memory.read(address) else panic("a word was misread")
     memory.write(address, setting + 1)
@@ -13,7 +11,6 @@ fn raise(edit memory: Memory, address: Size, rounds: Int) {
 }
 
 fn lower(edit memory: Memory, address: Size, rounds: Int) {
-  hint.no_inline()
   for _ in 0..rounds {
     :clean(setting) = memory.read(address) else panic("a word was misread")
     memory.write(address, setting - 1)
