@@ -152,7 +152,7 @@ A word with three or more flips before it's reported can pass for one with a sin
 - **No refusals.** No call panics, except for the mistakes under "What's checked at run time", for want of memory, or if a count passes 2^63 - 1.
 - **No hangs.** Making a memory ends, and so does every write, read, peek, flip, tick, copy, question and strike.
 
-The claims about single calls are in magnets.stet and radiation.stet, and those about several are in proved.stet. The proofs are about the source, and trust the compiler and Stet's `random`. That an exposure ends isn't proved, and it takes time in proportion to its mean.
+The claims about single calls are in magnets.stet and radiation.stet, and those about several are in proved.stet. The proofs are about the source, and trust the compiler and Stet's `random`. That an exposure ends isn't proved. Its mean has no upper limit, and a strike takes about 20 ns, so a mean such as 1e18 in effect hangs.
 
 ## What's only tested
 - What three or more flips in an unreported word read as, against a plain memory (tests/plain_memory.tests), and the figures for neighboring flips (magnets.tests).
