@@ -139,3 +139,69 @@ test "a lost setting that's copied onto itself is one loss" {
   expect memory.waiting() == 1 and memory.peek(2) == :unrecoverable
   expect memory.stats == Stats { unrecoverable_reads: 1, losses: 1 }
 }
+
+fn waiting_words(memory: Memory) -> List<Int> {
+  var found = List<Int>(), start = 0
+  while memory.lowest_waiting_in(start, memory.size()) is some(address) {
+    found.push(address)
+    start = address + 1
+  }
+
+  found
+}
+
+test "a copy of a copy passes the wait on" {
+  var memory = memory_with_a_bank()
+  spoil(edit memory, 1)
+  expect memory.copy_range(0, 4, to: 8) == 3 and memory.copy_range(8, 12, to: 12) == 3
+  expect waiting_words(memory) == [1, 9, 13] and memory.read(15) == :clean(40)
+  expect memory.stats == Stats { unrecoverable_reads: 2, losses: 3 }
+}
+
+test "the scrubber neither repairs a word that a copy reported, nor counts it as new" {
+  var memory = memory_with_a_bank()
+  spoil(edit memory, 1)
+  memory.flip(9, 5)
+  expect memory.copy_range(0, 4, to: 8) == 3
+  for (start, end) in [(0, 8), (8, 16)] {
+    expect memory.tick() == Scrub { start, end, repaired: 0, unrecoverable: 1, new: 0 }
+  }
+
+  expect memory.stats
+    == Stats { unrecoverable_reads: 1, unrecoverable_visits: 2, passes: 1, losses: 2 }
+}
+
+// Three flips are beyond the guarantee.
+test "a copy passes on a setting that was misread" {
+  var memory = memory_with_a_bank()
+  for bit in 0..3 { memory.flip(1, bit) }
+  expect memory.copy_range(0, 4, to: 8) == 4
+  expect memory.read(1) == :clean(27) and memory.read(9) == :clean(27)
+  expect memory.stats == Stats { corrected_reads: 1 }
+}
+
+// The package counts waiting words in groups, and the largest has 65,536.
+test "a copy begins and ends waits on both sides of word 65,536" {
+  var memory = Memory.new(70_000)
+  for address in 0..3 { spoil(edit memory, address) }
+  expect memory.copy_range(0, 4, to: 65_534) == 1 and memory.waiting() == 6
+  expect memory.waiting_in(65_534, 65_536) == 2 and memory.waiting_in(65_536, 70_000) == 1
+  expect memory.lowest_waiting_in(3, 70_000) == 65_534
+
+  expect memory.copy_range(10, 14, to: 65_534) == 4 and memory.waiting() == 3
+  expect memory.waiting_in(3, 70_000) == 0 and memory.lowest_waiting_in(3, 70_000) is none
+  expect memory.stats == Stats { unrecoverable_reads: 3, losses: 6, restorations: 3 }
+}
+
+test "the largest setting is copied from the last word to the first, and repaired in both" {
+  largest: u64 = 0xffff_ffff_ffff_ffff
+  var memory = Memory.new(16, words_per_tick: 8)
+  memory.write(15, largest)
+  memory.flip(15, 71)
+  expect memory.copy_range(15, 16, to: 0) == 1
+
+  memory.flip(0, 63)
+  expect memory.tick().repaired == 1
+  expect memory.read(0) == :clean(largest) and memory.read(15) == :clean(largest)
+  expect memory.stats == Stats { corrected_reads: 1, scrub_repairs: 1 }
+}

@@ -1,5 +1,6 @@
 // A word that a read or a tick has reported as unrecoverable stays so until it's written.
 import magnets { Bit, Memory, Scrub, Stats }
+import ../radiation { Radiation }
 
 // Word 3 has two flips, which nothing has seen yet.
 fn memory_with_a_lost_word() -> Memory {
@@ -42,6 +43,20 @@ test "a reported word stays unrecoverable when its bits flip back" {
   }
 
   expect memory.tick() == Scrub { start: 0, end: 8, repaired: 0, unrecoverable: 1 }
+}
+
+test "a reported word stays unrecoverable through a hundred strikes, until it's written" {
+  var memory = Memory.new(1), radiation = Radiation.new(7)
+  memory.write(0, 1500)
+  for bit in [0, 1] { memory.flip(0, bit) }
+  expect memory.read(0) == :unrecoverable
+  expect radiation.expose(edit memory, 100.0) == 102
+  expect memory.peek(0) == :unrecoverable and memory.waiting() == 1
+  expect memory.stats == Stats { unrecoverable_reads: 1, losses: 1 }
+
+  memory.write(0, 1500)
+  expect memory.read(0) == :clean(1500)
+  expect memory.stats == Stats { unrecoverable_reads: 1, losses: 1, restorations: 1 }
 }
 
 test "a peek reports nothing" {
