@@ -47,7 +47,7 @@ const odd_position_mask: u64 = 0x80 << 56
 inline fn damage_in_block(words: Words, at: Size) -> u8 {
   require at + lanes <= words.size()
 
-  claim every k in 0..lanes { has_bit(result, k) != is_clean(words, at + k) }
+  claim every k in 0..lanes { has_bit(result, k) != words.is_clean(at + k) }
 
   var block = [u64(0); lanes], syndromes = [u64(0); lanes]
   for k in 0..lanes { block[k] = words.values[at + k] }
@@ -106,12 +106,12 @@ pub inline fn skip_clean_blocks(words: Words, start: Size, end: Size) -> Size {
   require start <= end <= words.size()
 
   claim start <= result <= min(end + lanes, words.size())
-  claim every address in start..result { is_clean(words, address) }
+  claim every address in start..result { words.is_clean(address) }
 
   // It only stops short at a block that has a damaged word, or that the memory is too small to
   // fill. Stopping sooner would give the same answers, but slowly.
   claim if result < end and result + lanes <= words.size() {
-    any address in result..result + lanes { not is_clean(words, address) }
+    any address in result..result + lanes { not words.is_clean(address) }
   }
 
   // It stops at the start of a block, and doesn't go on past the one that holds the end.
@@ -140,7 +140,7 @@ pub data Found { repaired: Size = 0, unrecoverable: Size = 0 }
 pub simd fn repair(edit words: Words, start: Size, end: Size) -> Found {
   require start <= end <= words.size()
 
-  claim is_done(old words, words, start, end)
+  claim words.is_scrubbed_from(old words, start, end)
   claim result.counts(old words, start, end)
   claim lanes * damage_in_block.calls.size < end - start + lanes
   claim max(Words.inspect.calls.size, Word.decode.calls.size)
@@ -149,7 +149,7 @@ pub simd fn repair(edit words: Words, start: Size, end: Size) -> Found {
 
   var found = Found {}
   for block in start..end by lanes {
-    invariant is_done(old words, words, start, min(block, end))
+    invariant words.is_scrubbed_from(old words, start, min(block, end))
     invariant found.counts(old words, start, min(block, end))
     invariant lanes * damage_in_block.calls.size <= block - start
     invariant max(Words.inspect.calls.size, Word.decode.calls.size)
@@ -162,19 +162,19 @@ pub simd fn repair(edit words: Words, start: Size, end: Size) -> Found {
     spec var next = block
     while suspects != 0 {
       invariant block <= next <= min(block + lanes, end)
-      invariant is_done(old words, words, start, next)
+      invariant words.is_scrubbed_from(old words, start, next)
       invariant found.counts(old words, start, next)
       invariant max(Words.inspect.calls.size, Word.decode.calls.size)
         <= found.most_decoded(words.size(), start, next)
       invariant every at in next..block + lanes {
         if has_bit(suspects, at - block) and block + lanes <= words.size() {
-          not is_clean(old words, at)
+          not (old words).is_clean(at)
         }
       }
 
       invariant every at in block..next { not has_bit(suspects, at - block) }
       invariant every at in next..min(block + lanes, end) {
-        has_bit(suspects, at - block) or is_clean(old words, at)
+        has_bit(suspects, at - block) or (old words).is_clean(at)
       }
 
       decreases suspects
@@ -201,15 +201,7 @@ pub simd fn repair(edit words: Words, start: Size, end: Size) -> Found {
   found
 }
 
-pub spec fn is_clean(words: Words, address: Int) -> Bool { words.reading(address) is :clean(_) }
-
-pub spec fn correctable_in(words: Words, start: Int, end: Int) -> Int {
-  range_list(start, end).count(at => words.reading(at) is :corrected(_))
-}
-
-pub spec fn lost_in(words: Words, start: Int, end: Int) -> Int {
-  range_list(start, end).count(at => words.reading(at) is :unrecoverable)
-}
+// The claims above use these definitions, and those in words.stet.
 
 // A word is only decoded by itself if it's damaged, or too near the memory's end to start a block.
 pub spec fn Found.most_decoded(self, size: Int, start: Int, end: Int) -> Int {
@@ -218,22 +210,7 @@ pub spec fn Found.most_decoded(self, size: Int, start: Int, end: Int) -> Int {
 
 // These are exactly the numbers of damaged words in `start..end`.
 pub spec fn Found.counts(self, words: Words, start: Int, end: Int) -> Bool {
-  @repaired == correctable_in(words, start, end)
-    and @unrecoverable == lost_in(words, start, end)
+  @repaired == words.correctable_in(start, end)
+    and @unrecoverable == words.lost_in(start, end)
     and @repaired + @unrecoverable <= end - start
-}
-
-// The words in `start..end` have been repaired or reported, and the others are as they were.
-pub spec fn is_done(before: Words, after: Words, start: Int, end: Int) -> Bool {
-  after.size() == before.size() and every at in 0..after.size() {
-    if start <= at < end {
-      match before.reading(at) {
-        :clean(_) => after.is_same_at(before, at)
-        :corrected(setting) => after.stored(at) == encode(setting) and not after.is_reported(at)
-        :unrecoverable => after.stored(at) == before.stored(at) and after.is_reported(at)
-      }
-    } else {
-      after.is_same_at(before, at)
-    }
-  }
 }

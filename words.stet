@@ -3,8 +3,6 @@
 // Later flips can make a lost word's bits look correctable, or even clean, so the record is kept
 // apart from them, where no flip reaches it.
 
-part proofs/words
-
 import ./hamming { Bit, Reading, Word, encode }
 import ./reports { Reports }
 
@@ -108,8 +106,49 @@ inline fn Words.store(edit self, address: Size, word: Word) {
   @checks[address] = word.check
 }
 
+// The claims here and in scan.stet use these definitions. definitions.stet has like ones for a
+// whole memory, under the same names. They're kept apart, so that one slip can't change both.
+
 pub spec fn Words.stored(self, address: Int) -> Word {
   Word { value: @values.get(address) else 0, check: @checks.get(address) else 0 }
 }
 
 pub spec fn Words.is_reported(self, address: Int) -> Bool { @reports.holds(address) }
+
+pub spec fn Words.reading(self, address: Int) -> Reading {
+  if @is_reported(address) { :unrecoverable } else { @stored(address).decode() }
+}
+
+pub spec fn Words.is_same_at(self, before: Words, address: Int) -> Bool {
+  @stored(address) == before.stored(address)
+    and @is_reported(address) == before.is_reported(address)
+}
+
+pub spec fn Words.differs_only_at(self, before: Words, address: Int) -> Bool {
+  @size() == before.size()
+    and every other in 0..@size() { other == address or @is_same_at(before, other) }
+}
+
+pub spec fn Words.is_clean(self, address: Int) -> Bool { @reading(address) is :clean(_) }
+
+pub spec fn Words.correctable_in(self, start: Int, end: Int) -> Int {
+  range_list(start, end).count(at => @reading(at) is :corrected(_))
+}
+
+pub spec fn Words.lost_in(self, start: Int, end: Int) -> Int {
+  range_list(start, end).count(at => @reading(at) is :unrecoverable)
+}
+
+pub spec fn Words.is_scrubbed_from(self, before: Words, start: Int, end: Int) -> Bool {
+  @size() == before.size() and every at in 0..@size() {
+    if start <= at < end {
+      match before.reading(at) {
+        :clean(_) => @is_same_at(before, at)
+        :corrected(setting) => @stored(at) == encode(setting) and not @is_reported(at)
+        :unrecoverable => @stored(at) == before.stored(at) and @is_reported(at)
+      }
+    } else {
+      @is_same_at(before, at)
+    }
+  }
+}

@@ -5,10 +5,10 @@ part of magnets
 // What the scanner counts after the clean words is all that there is to count.
 proof fn skipped_words_add_nothing(memory: Memory, start: Int, suspect: Int, end: Int) {
   require start <= suspect <= end
-  require every at in start..suspect { scan.is_clean(memory.words, at) }
+  require every at in start..suspect { memory.words.is_clean(at) }
 
-  claim memory.correctable_in(start, end) == scan.correctable_in(memory.words, suspect, end)
-  claim memory.lost_in(start, end) == scan.lost_in(memory.words, suspect, end)
+  claim memory.correctable_in(start, end) == memory.words.correctable_in(suspect, end)
+  claim memory.lost_in(start, end) == memory.words.lost_in(suspect, end)
   claim if suspect == end { memory.unreported_lost_in(start, end) == 0 }
 
   // The memory and the scanner count alike, and the scanner's counts can leave out clean words.
@@ -19,8 +19,8 @@ proof fn skipped_words_add_nothing(memory: Memory, start: Int, suspect: Int, end
 proof fn counts_agree(memory: Memory, start: Int, end: Int) {
   decreases max(end - start, 0)
 
-  claim memory.correctable_in(start, end) == scan.correctable_in(memory.words, start, end)
-  claim memory.lost_in(start, end) == scan.lost_in(memory.words, start, end)
+  claim memory.correctable_in(start, end) == memory.words.correctable_in(start, end)
+  claim memory.lost_in(start, end) == memory.words.lost_in(start, end)
   claim memory.reported_in(start, end) == memory.words.reports.held_in(start, end)
   claim memory.unreported_lost_in(start, end) <= memory.lost_in(start, end)
 

@@ -1,4 +1,5 @@
-// Why the vector code in scan.stet works out the same check bits as `encode`.
+// Lemmas for scan.stet: why its vector code works out the same check bits as `encode`, why it meets
+// a block's suspects in order, and why its counts can leave out clean words.
 
 part of scan
 
@@ -50,19 +51,19 @@ proof fn lowest_bit_comes_first(mask: u8) {
 }
 
 proof fn clean_end_adds_nothing(words: Words, start: Int, middle: Int, end: Int) {
-  require start <= middle <= end, every at in middle..end { is_clean(words, at) }
+  require start <= middle <= end, every at in middle..end { words.is_clean(at) }
 
-  claim correctable_in(words, start, end) == correctable_in(words, start, middle)
-  claim lost_in(words, start, end) == lost_in(words, start, middle)
+  claim words.correctable_in(start, end) == words.correctable_in(start, middle)
+  claim words.lost_in(start, end) == words.lost_in(start, middle)
 }
 
 pub proof fn clean_start_adds_nothing(words: Words, start: Int, middle: Int, end: Int) {
-  require start <= middle <= end, every at in start..middle { is_clean(words, at) }
+  require start <= middle <= end, every at in start..middle { words.is_clean(at) }
 
   decreases end - middle
 
-  claim correctable_in(words, start, end) == correctable_in(words, middle, end)
-  claim lost_in(words, start, end) == lost_in(words, middle, end)
+  claim words.correctable_in(start, end) == words.correctable_in(middle, end)
+  claim words.lost_in(start, end) == words.lost_in(middle, end)
 
   // By induction on the words after the clean ones.
   if middle == end {
