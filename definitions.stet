@@ -41,13 +41,13 @@ pub spec fn Memory.correctable_in(self, start: Int, end: Int) -> Int {
   range_list(start, end).count(at => @reading(at) is :corrected(_))
 }
 
-// How many of them would read as unrecoverable.
-pub spec fn Memory.lost_in(self, start: Int, end: Int) -> Int {
+// How many of them would read as unrecoverable, whether or not they've been reported.
+pub spec fn Memory.unrecoverable_in(self, start: Int, end: Int) -> Int {
   range_list(start, end).count(at => @reading(at) is :unrecoverable)
 }
 
 // How many of those haven't been reported.
-pub spec fn Memory.unreported_lost_in(self, start: Int, end: Int) -> Int {
+pub spec fn Memory.unreported_unrecoverable_in(self, start: Int, end: Int) -> Int {
   range_list(start, end).count(at => @reading(at) is :unrecoverable and not @is_reported(at))
 }
 
@@ -101,13 +101,14 @@ pub spec fn Stats.adds_part_of_copy(
   last: Int,
 ) -> Bool {
   @corrected_reads == before.stats.corrected_reads + before.correctable_in(first, last)
-    and @unrecoverable_reads == before.stats.unrecoverable_reads + before.lost_in(first, last)
+    and @unrecoverable_reads
+      == before.stats.unrecoverable_reads + before.unrecoverable_in(first, last)
     and @scrub_repairs == before.stats.scrub_repairs
     and @unrecoverable_visits == before.stats.unrecoverable_visits
     and @passes == before.stats.passes
     and @losses
       == before.stats.losses
-        + before.unreported_lost_in(first, last)
+        + before.unreported_unrecoverable_in(first, last)
         + range_list(first, last).count(from => before.copy_begins_wait(start, end, to, from))
     and @restorations
       == before.stats.restorations

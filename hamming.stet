@@ -17,10 +17,12 @@ pub type Bit = Int where 0 <= it < word_bits
 // A value and its check bits, as they're stored. Any of them may have flipped.
 pub data Word { value: u64, check: u8 }
 
+// `decode` calls a word unrecoverable if no one flip explains its bits, as when two have flipped. A
+// memory also gives that answer for a waiting word, even one whose bits are all right.
 pub type Reading =
   | clean(u64)      // No bit had flipped.
   | corrected(u64)  // One bit had flipped, and this is the value from before it did.
-  | unrecoverable   // Two bits have flipped, so the value is lost.
+  | unrecoverable   // The value is lost.
 
 // Each byte of the value takes eight positions in a row, from one of these. Each has two or more
 // bits set, which keeps the value's bits off the check bits' positions.

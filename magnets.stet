@@ -9,7 +9,7 @@ pub module
 
 must only panic explicitly
 
-part definitions, proofs/magnets
+part definitions, former_names, proofs/magnets
 
 import cpu/simd512
 import ./hamming { encode }
@@ -23,7 +23,8 @@ pub const word_bits = hamming.word_bits
 // check bits.
 pub type Bit = hamming.Bit
 
-// What a read found: `:clean(setting)`, `:corrected(setting)` or `:unrecoverable`.
+// What a read found: `:clean(setting)`, `:corrected(setting)` or `:unrecoverable`. A waiting word
+// is unrecoverable whatever its bits are.
 pub type Reading = hamming.Reading
 
 pub type WordsPerTick = Size where it >= 1
@@ -192,8 +193,8 @@ pub inline fn Memory.tick(edit self) -> Scrub {
   claim @is_scrubbed_from(old self, result.start, result.end)
 
   claim result.repaired == (old self).correctable_in(result.start, result.end)
-  claim result.unrecoverable == (old self).lost_in(result.start, result.end)
-  claim result.new == (old self).unreported_lost_in(result.start, result.end)
+  claim result.unrecoverable == (old self).unrecoverable_in(result.start, result.end)
+  claim result.new == (old self).unreported_unrecoverable_in(result.start, result.end)
   claim @stats.adds_tick(old @stats, result, ends_pass: result.end == @size())
 
   // A lost setting is never passed in silence.
@@ -252,7 +253,7 @@ pub inline fn Memory.tick(edit self) -> Scrub {
 pub simd fn Memory.copy_range(edit self, start: Size, end: Size, to: Size) -> Size {
   require start <= end <= @size(), to + (end - start) <= @size()
 
-  claim result == end - start - (old self).lost_in(start, end)
+  claim result == end - start - (old self).unrecoverable_in(start, end)
   claim @is_copied_from(old self, start, end, to)
   claim @stats.adds_copy(old self, start, end, to)
   claim Memory.read.calls.size == end - start and Memory.write.calls.size == result
@@ -266,7 +267,7 @@ pub simd fn Memory.copy_range(edit self, start: Size, end: Size, to: Size) -> Si
     // The source words that have been copied are `first..first + done`.
     spec first = if to <= start { start } else { end - done }
 
-    invariant copied == done - (old self).lost_in(first, first + done)
+    invariant copied == done - (old self).unrecoverable_in(first, first + done)
     invariant @is_copied_from(old self, first, first + done, first + to - start)
     invariant @stats.adds_part_of_copy(old self, start, end, to, first, first + done)
     invariant Memory.read.calls.size == done and Memory.write.calls.size == copied

@@ -211,6 +211,6 @@ pub spec fn Found.most_decoded(self, size: Int, start: Int, end: Int) -> Int {
 // These are exactly the numbers of damaged words in `start..end`.
 pub spec fn Found.counts(self, words: Words, start: Int, end: Int) -> Bool {
   @repaired == words.correctable_in(start, end)
-    and @unrecoverable == words.lost_in(start, end)
+    and @unrecoverable == words.unrecoverable_in(start, end)
     and @repaired + @unrecoverable <= end - start
 }

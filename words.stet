@@ -135,7 +135,7 @@ pub spec fn Words.correctable_in(self, start: Int, end: Int) -> Int {
   range_list(start, end).count(at => @reading(at) is :corrected(_))
 }
 
-pub spec fn Words.lost_in(self, start: Int, end: Int) -> Int {
+pub spec fn Words.unrecoverable_in(self, start: Int, end: Int) -> Int {
   range_list(start, end).count(at => @reading(at) is :unrecoverable)
 }
 

@@ -8,8 +8,8 @@ proof fn skipped_words_add_nothing(memory: Memory, start: Int, suspect: Int, end
   require every at in start..suspect { memory.words.is_clean(at) }
 
   claim memory.correctable_in(start, end) == memory.words.correctable_in(suspect, end)
-  claim memory.lost_in(start, end) == memory.words.lost_in(suspect, end)
-  claim if suspect == end { memory.unreported_lost_in(start, end) == 0 }
+  claim memory.unrecoverable_in(start, end) == memory.words.unrecoverable_in(suspect, end)
+  claim if suspect == end { memory.unreported_unrecoverable_in(start, end) == 0 }
 
   // The memory and the scanner count alike, and the scanner's counts can leave out clean words.
   counts_agree(memory, start, end)
@@ -20,9 +20,9 @@ proof fn counts_agree(memory: Memory, start: Int, end: Int) {
   decreases max(end - start, 0)
 
   claim memory.correctable_in(start, end) == memory.words.correctable_in(start, end)
-  claim memory.lost_in(start, end) == memory.words.lost_in(start, end)
+  claim memory.unrecoverable_in(start, end) == memory.words.unrecoverable_in(start, end)
   claim memory.reported_in(start, end) == memory.words.reports.held_in(start, end)
-  claim memory.unreported_lost_in(start, end) <= memory.lost_in(start, end)
+  claim memory.unreported_unrecoverable_in(start, end) <= memory.unrecoverable_in(start, end)
 
   // By induction, which is much quicker than the search that finds this unaided.
   if start < end { counts_agree(memory, start, end - 1) }
@@ -30,7 +30,7 @@ proof fn counts_agree(memory: Memory, start: Int, end: Int) {
 
 internal proof fn lost_words_are_counted(memory: Memory, start: Int, end: Int) {
   claim every at in start..end {
-    if memory.reading(at) is :unrecoverable { memory.lost_in(start, end) > 0 }
+    if memory.reading(at) is :unrecoverable { memory.unrecoverable_in(start, end) > 0 }
   }
 }
 
@@ -55,7 +55,8 @@ proof fn new_reports_are_counted(
   decreases below
 
   claim after.reports.held_in(0, below)
-    == before.words.reports.held_in(0, below) + before.unreported_lost_in(start, min(below, end))
+    == before.words.reports.held_in(0, below)
+      + before.unreported_unrecoverable_in(start, min(below, end))
 
   if below > 0 {
     new_reports_are_counted(before, after, start, end, below - 1)

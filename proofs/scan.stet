@@ -54,7 +54,7 @@ proof fn clean_end_adds_nothing(words: Words, start: Int, middle: Int, end: Int)
   require start <= middle <= end, every at in middle..end { words.is_clean(at) }
 
   claim words.correctable_in(start, end) == words.correctable_in(start, middle)
-  claim words.lost_in(start, end) == words.lost_in(start, middle)
+  claim words.unrecoverable_in(start, end) == words.unrecoverable_in(start, middle)
 }
 
 pub proof fn clean_start_adds_nothing(words: Words, start: Int, middle: Int, end: Int) {
@@ -63,7 +63,7 @@ pub proof fn clean_start_adds_nothing(words: Words, start: Int, middle: Int, end
   decreases end - middle
 
   claim words.correctable_in(start, end) == words.correctable_in(middle, end)
-  claim words.lost_in(start, end) == words.lost_in(middle, end)
+  claim words.unrecoverable_in(start, end) == words.unrecoverable_in(middle, end)
 
   // By induction on the words after the clean ones.
   if middle == end {

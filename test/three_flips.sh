@@ -10,4 +10,4 @@ fi
 if echo "$report" | grep "took too long"; then exit 1; fi
 
 # Three flips are misread when the xor of their positions is another bit's position.
-[ "$(tmp/three_flips)" = "20116 reported, 39524 misread" ]
+[ "$(tmp/three_flips)" = "20116 unrecoverable, 39524 misread" ]

@@ -2,7 +2,7 @@
 import magnets { Memory }
 
 fn main() {
-  var memory = Memory.new(1), reported = 0, misread = 0
+  var memory = Memory.new(1), unrecoverable = 0, misread = 0
   for first in 0..72 {
     for second in 0..first {
       for third in 0..second {
@@ -10,10 +10,10 @@ fn main() {
         memory.flip(0, first)
         memory.flip(0, second)
         memory.flip(0, third)
-        if memory.peek(0) is :unrecoverable { reported += 1 } else { misread += 1 }
+        if memory.peek(0) is :unrecoverable { unrecoverable += 1 } else { misread += 1 }
       }
     }
   }
 
-  Console.print("{reported} reported, {misread} misread")
+  Console.print("{unrecoverable} unrecoverable, {misread} misread")
 }
