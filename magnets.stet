@@ -197,11 +197,6 @@ pub inline fn Memory.tick(edit self) -> Scrub {
   claim result.new == (old self).unreported_unrecoverable_in(result.start, result.end)
   claim @stats.adds_tick(old @stats, result, ends_pass: result.end == @size())
 
-  // A lost setting is never passed in silence.
-  claim every at in result.start..result.end {
-    if (old self).reading(at) is :unrecoverable { result.unrecoverable > 0 }
-  }
-
   // Its work is bounded by what it looks at, and not just by what it changes. It checks blocks of
   // eight that start among its own words, and at most one more than it takes to cover them.
   claim scan.damage_in_block.calls.size <= @words_per_tick.ceil_div(8) + 1
@@ -223,7 +218,6 @@ pub inline fn Memory.tick(edit self) -> Scrub {
   // Most ticks find nothing, so they only run this first, short loop.
   var found = scan.Found {}, new: Size = 0
   suspect = scan.skip_clean_blocks(@words, start, end)
-  proof lost_words_are_counted(self, start, end)
   proof skipped_words_add_nothing(self, start, min(suspect, end), end)
   if suspect < end {
     waiting_before = @words.reports.count

@@ -90,7 +90,9 @@ pub fn reads_keep_the_promise(
         if address == watched { damage = damage.after_flip(bit) }
       }
       :tick => {
+        spec before = memory
         scrub = memory.tick()
+        proof unrecoverable_words_are_counted(before, scrub.start, scrub.end)
         if scrub.start <= watched < scrub.end {
           if peeked is :unrecoverable and scrub.unrecoverable == 0 { return false }
           damage = damage.after_visit(peeked)
@@ -191,7 +193,7 @@ pub fn a_copy_never_hides_a_lost_setting(take memory: Memory, ranges: Ranges, lo
   if memory.peek(lost) is not :unrecoverable { return true }
 
   Ranges { start, end, to } = ranges
-  proof magnets.lost_words_are_counted(memory, start, end)
+  proof unrecoverable_words_are_counted(memory, start, end)
   copied = memory.copy_range(start, end, to)
   proof a_report_is_counted(memory, to, to + end - start, to + lost - start)
   copied < end - start
@@ -352,6 +354,12 @@ spec fn ticks_before(memory: Memory, address: Int) -> Int {
   turn = address / memory.words_per_tick
   next = memory.cursor / memory.words_per_tick
   if turn >= next { turn - next } else { turn - next + ticks_per_pass(memory) }
+}
+
+proof fn unrecoverable_words_are_counted(memory: Memory, start: Int, end: Int) {
+  claim every at in start..end {
+    if memory.reading(at) is :unrecoverable { memory.unrecoverable_in(start, end) > 0 }
+  }
 }
 
 proof fn a_report_is_counted(memory: Memory, start: Int, end: Int, address: Int) {

@@ -28,12 +28,6 @@ proof fn counts_agree(memory: Memory, start: Int, end: Int) {
   if start < end { counts_agree(memory, start, end - 1) }
 }
 
-internal proof fn lost_words_are_counted(memory: Memory, start: Int, end: Int) {
-  claim every at in start..end {
-    if memory.reading(at) is :unrecoverable { memory.unrecoverable_in(start, end) > 0 }
-  }
-}
-
 // Below any address, the reports grow by just the lost words in `start..end` that had none.
 proof fn new_reports_are_counted(
   before: Memory,
