@@ -84,35 +84,22 @@ pub spec fn Stats.adds_tick(self, before: Stats, scrub: Scrub, ends_pass: Bool) 
     and @restorations == before.restorations
 }
 
-// These are the counts from before, with a read of each source word, and then what those do to the
-// destination.
+// These are the counts from before, with a read of each source word, and then a loss or a
+// restoration for each wait that begins or ends in the destination, as defined below.
 pub spec fn Stats.adds_copy(self, before: Memory, start: Int, end: Int, to: Int) -> Bool {
-  @adds_part_of_copy(before, start, end, to, first: start, last: end)
-}
-
-// The same, for just the source words in `first..last`.
-pub spec fn Stats.adds_part_of_copy(
-  self,
-  before: Memory,
-  start: Int,
-  end: Int,
-  to: Int,
-  first: Int,
-  last: Int,
-) -> Bool {
-  @corrected_reads == before.stats.corrected_reads + before.correctable_in(first, last)
+  @corrected_reads == before.stats.corrected_reads + before.correctable_in(start, end)
     and @unrecoverable_reads
-      == before.stats.unrecoverable_reads + before.unrecoverable_in(first, last)
+      == before.stats.unrecoverable_reads + before.unrecoverable_in(start, end)
     and @scrub_repairs == before.stats.scrub_repairs
     and @unrecoverable_visits == before.stats.unrecoverable_visits
     and @passes == before.stats.passes
     and @losses
       == before.stats.losses
-        + before.unreported_unrecoverable_in(first, last)
-        + range_list(first, last).count(from => before.copy_begins_wait(start, end, to, from))
+        + before.unreported_unrecoverable_in(start, end)
+        + range_list(start, end).count(from => before.copy_begins_wait(start, end, to, from))
     and @restorations
       == before.stats.restorations
-        + range_list(first, last).count(from => before.copy_ends_wait(start, end, to, from))
+        + range_list(start, end).count(from => before.copy_ends_wait(start, end, to, from))
 }
 
 // This source word is lost, and goes to a word that isn't waiting.

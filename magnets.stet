@@ -263,25 +263,15 @@ pub simd fn Memory.copy_range(edit self, start: Size, end: Size, to: Size) -> Si
 
     invariant copied == done - (old self).unrecoverable_in(first, first + done)
     invariant @is_copied_from(old self, first, first + done, first + to - start)
-    invariant @stats.adds_part_of_copy(old self, start, end, to, first, first + done)
+    invariant @stats.adds_copy(old self, first, first + done, first + to - start)
     invariant Memory.read.calls.size == done and Memory.write.calls.size == copied
 
     // In this order, no source word is overwritten before it's read.
     offset = if to <= start { done } else { length - 1 - done }
     prove @is_same_at(old self, start + offset)
-    spec earlier = @stats
+    spec between = self
     if @copy_word(start + offset, to + offset) { copied += 1 }
-    proof one_more_word_is_counted(
-      old self,
-      start,
-      end,
-      to,
-      first,
-      first + done,
-      start + offset,
-      earlier,
-      @stats,
-    )
+    proof copies_add_up(old self, between, @stats, first, first + done, shift: to - start)
   }
 
   copied
@@ -293,12 +283,7 @@ inline fn Memory.copy_word(edit self, from: Size, to: Size) -> Bool {
 
   claim result == ((old self).reading(from) is not :unrecoverable)
   claim @is_copied_from(old self, from, from + 1, to)
-  claim @stats.adds_copied_word(
-    old @stats,
-    (old self).reading(from),
-    source_waits: (old self).is_reported(from),
-    destination_waits: (old self).waits_after_reading(from, from + 1, to),
-  )
+  claim @stats.adds_copy(old self, from, from + 1, to)
 
   match @read(from) {
     :clean(setting) | :corrected(setting) => {

@@ -57,52 +57,49 @@ proof fn new_reports_are_counted(
   }
 }
 
-// A copy's counts take in one more source word, at either end of the part that's done.
-proof fn one_more_word_is_counted(
+// A copy of `first..last` and then one of the next word count as one copy of them all. Each word
+// moves by `shift`, and the next is above the others if they move down, and otherwise below.
+proof fn copies_add_up(
   before: Memory,
-  start: Int,
-  end: Int,
-  to: Int,
+  between: Memory,
+  after: Stats,
   first: Int,
   last: Int,
-  from: Int,
-  earlier: Stats,
-  later: Stats,
+  shift: Int,
 ) {
-  require first <= last, from == first - 1 or from == last
-  require earlier.adds_part_of_copy(before, start, end, to, first, last)
-  require later.adds_copied_word(
-    earlier,
-    before.reading(from),
-    before.is_reported(from),
-    before.waits_after_reading(start, end, from - start + to),
+  spec next = if shift <= 0 { last } else { first - 1 }
+  spec start = min(first, next)
+  spec end = max(last, next + 1)
+
+  require first <= last, 0 <= min(start, start + shift), max(end, end + shift) <= before.size()
+  require between.is_copied_from(before, first, last, first + shift)
+  require between.stats.adds_copy(before, first, last, first + shift)
+  require after.adds_copy(between, next, next + 1, next + shift)
+
+  claim after.adds_copy(before, start, end, start + shift)
+
+  // The first copy left the next word alone, and left its destination as a read of them all would.
+  prove between.is_same_at(before, next)
+  prove between.waits_after_reading(next, next + 1, next + shift)
+    == before.waits_after_reading(start, end, next + shift)
+
+  // No other word goes to the next one's address, so reading that doesn't alter their counts.
+  count_same(
+    range_list(first, last),
+    from => before.copy_begins_wait(start, end, start + shift, from),
+    from => before.copy_begins_wait(first, last, first + shift, from),
+  )
+  count_same(
+    range_list(first, last),
+    from => before.copy_ends_wait(start, end, start + shift, from),
+    from => before.copy_ends_wait(first, last, first + shift, from),
   )
 
-  claim later.adds_part_of_copy(before, start, end, to, min(first, from), max(last, from + 1))
-
-  if from < first {
-    prove range_list(from, last) == [from] + range_list(first, last)
-    prove later.adds_part_of_copy(before, start, end, to, from, last)
+  if shift <= 0 {
+    prove range_list(start, end) == range_list(first, last) + [next]
+    prove after.adds_copy(before, start, end, start + shift)
   } else {
-    prove later.adds_part_of_copy(before, start, end, to, first, last + 1)
+    prove range_list(start, end) == [next] + range_list(first, last)
+    prove after.adds_copy(before, start, end, start + shift)
   }
-}
-
-// These are the counts from before, with a read of one word and what that does to its destination.
-spec fn Stats.adds_copied_word(
-  self,
-  before: Stats,
-  reading: Reading,
-  source_waits: Bool,
-  destination_waits: Bool,
-) -> Bool {
-  is_lost = reading is :unrecoverable
-  @corrected_reads == before.corrected_reads + Int(reading is :corrected(_))
-    and @unrecoverable_reads == before.unrecoverable_reads + Int(is_lost)
-    and @scrub_repairs == before.scrub_repairs
-    and @unrecoverable_visits == before.unrecoverable_visits
-    and @passes == before.passes
-    and @losses
-      == before.losses + Int(is_lost and not source_waits) + Int(is_lost and not destination_waits)
-    and @restorations == before.restorations + Int(not is_lost and destination_waits)
 }
