@@ -4,12 +4,15 @@
 // more flips that gather unseen in one word are beyond the guarantee, and may be misread. But once
 // a read, a tick or a copy has reported a word as unrecoverable, it stays so until it's written.
 // For that time, the word is *waiting*.
+//
+// This file has the calls and what they promise. Their inner steps are in steps.stet, and the terms
+// that their claims use are in definitions.stet.
 
 pub module
 
 must only panic explicitly
 
-part definitions, former_names, proofs/magnets
+part steps, definitions, former_names, proofs/magnets
 
 import cpu/simd512
 import ./hamming { encode }
@@ -103,12 +106,6 @@ pub fn Memory.new(size: Size, words_per_tick: WordsPerTick = 8) -> Memory {
 // The number of words. Their addresses start at 0.
 pub fn Memory.size(self) -> Size { @words.size() }
 
-// `write`, `read`, `peek` and `tick` are inline so that their caller becomes vector code, and tests
-// the processor once and not on every call. But an inline function's guards are proved again at
-// each call, which takes minutes for a thousand. So the first three leave their work to functions
-// that aren't inline, and that are each short enough for the compiler to inline in a loop anyway.
-// A read in one piece would be too long for that, and so would a tick's scan.
-
 // Stores a setting with fresh check bits, whatever had happened to the word before. This ends any
 // report of it.
 pub inline fn Memory.write(edit self, address: Size, setting: u64) {
@@ -122,13 +119,7 @@ pub inline fn Memory.write(edit self, address: Size, setting: u64) {
   claim never allocates
 
   simd512.enable()
-  @write_word(address, setting)
-}
-
-simd fn Memory.write_word(edit self, address: Size, setting: u64) {
-  require address < @size()
-
-  if @words.write(address, setting) { @stats.restorations += 1 }
+  @write_body(address, setting)
 }
 
 // Reads a setting. If one bit had flipped, this also repairs the word, so the next read is clean.
@@ -149,22 +140,6 @@ pub inline fn Memory.read(edit self, address: Size) -> Reading {
   reading
 }
 
-simd fn Memory.repair_or_report(edit self, address: Size, reading: Reading) {
-  require address < @size()
-
-  match reading {
-    :clean(_) => {}
-    :corrected(setting) => {
-      @words.repair(address, setting)
-      @stats.corrected_reads = add_to_count(@stats.corrected_reads, 1)
-    }
-    :unrecoverable => {
-      if @words.report(address) { @stats.losses = add_to_count(@stats.losses, 1) }
-      @stats.unrecoverable_reads = add_to_count(@stats.unrecoverable_reads, 1)
-    }
-  }
-}
-
 // Returns what `read` would, but repairs, reports and counts nothing.
 pub inline fn Memory.peek(self, address: Size) -> Reading {
   require address < @size()
@@ -175,13 +150,7 @@ pub inline fn Memory.peek(self, address: Size) -> Reading {
   claim never allocates
 
   simd512.enable()
-  @peek_word(address)
-}
-
-simd fn Memory.peek_word(self, address: Size) -> Reading {
-  require address < @size()
-
-  @words.peek(address)
+  @peek_body(address)
 }
 
 // Scrubs the next `words_per_tick` words, or those that are left before the end of the memory,
@@ -212,31 +181,7 @@ pub inline fn Memory.tick(edit self) -> Scrub {
   claim never panics except [add_to_count]
   claim never allocates
 
-  start = @cursor
-  end = min(start + @words_per_tick, @size())
-
-  // Most ticks find nothing, so they only run this first, short loop.
-  var found = scan.Found {}, new: Size = 0
-  suspect = scan.skip_clean_blocks(@words, start, end)
-  proof skipped_words_add_nothing(self, start, min(suspect, end), end)
-  if suspect < end {
-    waiting_before = @words.reports.count
-    found = scan.repair(edit @words, suspect, end)
-    proof new_reports_are_counted(old self, @words, start, end, @words.size())
-    new = @words.reports.count - waiting_before
-    @stats.losses = add_to_count(@stats.losses, new)
-    @stats.scrub_repairs = add_to_count(@stats.scrub_repairs, found.repaired)
-    @stats.unrecoverable_visits = add_to_count(@stats.unrecoverable_visits, found.unrecoverable)
-  }
-
-  if end == @size() {
-    @cursor = 0
-    @stats.passes = add_to_count(@stats.passes, 1)
-  } else {
-    @cursor = end
-  }
-
-  Scrub { start, end, repaired: found.repaired, unrecoverable: found.unrecoverable, new }
+  @scrub_next_words()
 }
 
 // Copies the settings in `start..end` to the words from `to` on, and returns how many it copied.
@@ -255,46 +200,7 @@ pub simd fn Memory.copy_range(edit self, start: Size, end: Size, to: Size) -> Si
   claim never panics except [add_to_count]
   claim never allocates
 
-  length = end - start
-  var copied: Size = 0
-  for done in 0..length {
-    // The source words that have been copied are `first..first + done`.
-    spec first = if to <= start { start } else { end - done }
-
-    invariant copied == done - (old self).unrecoverable_in(first, first + done)
-    invariant @is_copied_from(old self, first, first + done, first + to - start)
-    invariant @stats.adds_copy(old self, first, first + done, first + to - start)
-    invariant Memory.read.calls.size == done and Memory.write.calls.size == copied
-
-    // In this order, no source word is overwritten before it's read.
-    offset = if to <= start { done } else { length - 1 - done }
-    prove @is_same_at(old self, start + offset)
-    spec between = self
-    if @copy_word(start + offset, to + offset) { copied += 1 }
-    proof copies_add_up(old self, between, @stats, first, first + done, shift: to - start)
-  }
-
-  copied
-}
-
-// Returns false if there was no setting to copy.
-inline fn Memory.copy_word(edit self, from: Size, to: Size) -> Bool {
-  require from < @size(), to < @size()
-
-  claim result == ((old self).reading(from) is not :unrecoverable)
-  claim @is_copied_from(old self, from, from + 1, to)
-  claim @stats.adds_copy(old self, from, from + 1, to)
-
-  match @read(from) {
-    :clean(setting) | :corrected(setting) => {
-      @write(to, setting)
-      true
-    }
-    :unrecoverable => {
-      if @words.report(to) { @stats.losses = add_to_count(@stats.losses, 1) }
-      false
-    }
-  }
+  @copy_words(start, end, to)
 }
 
 // How many words are waiting: a read, a tick or a copy has reported them, and they haven't been
@@ -349,10 +255,4 @@ pub fn Memory.flip(edit self, address: Size, bit: Bit) {
   claim never allocates
 
   @words.flip(address, bit)
-}
-
-// A count grows by at most one for each word that's visited, so it would take centuries to
-// overflow.
-internal fn add_to_count(count: Int, more: Size) -> Int {
-  count.checked_add(more) else panic("a count overflowed")
 }
