@@ -137,7 +137,7 @@ pub inline fn skip_clean_blocks(words: Words, start: Size, end: Size) -> Size {
 pub data Found { repaired: Size = 0, unrecoverable: Size = 0 }
 
 // Repairs each word in `start..end` that has one flip, and reports each that's unrecoverable.
-pub simd fn repair(edit words: Words, start: Size, end: Size) -> Found {
+pub simd fn scrub(edit words: Words, start: Size, end: Size) -> Found {
   require start <= end <= words.size()
 
   claim words.is_scrubbed_from(old words, start, end)
@@ -188,7 +188,7 @@ pub simd fn repair(edit words: Words, start: Size, end: Size) -> Found {
       match words.inspect(address) {
         :clean(_) => {}
         :corrected(setting) => {
-          words.repair(address, setting)
+          words.store_setting(address, setting)
           found.repaired += 1
         }
         :unrecoverable => found.unrecoverable += 1

@@ -3,7 +3,7 @@ import ./hamming { Bit, encode }
 data Cell { word: Word, is_reported: Bool = false }
 
 // Decodes every word in turn.
-fn plain_repair(edit cells: [Cell], start: Size, end: Size) -> Found {
+fn plain_scrub(edit cells: [Cell], start: Size, end: Size) -> Found {
   var found = Found {}
   for edit cell in cells[start..end] {
     match cell.reading() {
@@ -97,7 +97,7 @@ test "it finds and repairs what a plain loop does" (
   start = Int(a) % (cells.size + 1)
   end = cells.size - Int(b) % (cells.size - start + 1)
   suspect = min(skip_clean_blocks(words, start, end), end)
-  expect repair(edit words, suspect, end) == plain_repair(edit cells, start, end)
+  expect scrub(edit words, suspect, end) == plain_scrub(edit cells, start, end)
   for at, cell in cells {
     expect words.word(at) == cell.word and words.peek(at) == cell.reading()
   }

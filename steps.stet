@@ -26,14 +26,21 @@ simd fn Memory.repair_or_report(edit self, address: Size, reading: Reading) {
   match reading {
     :clean(_) => {}
     :corrected(setting) => {
-      @words.repair(address, setting)
+      @words.store_setting(address, setting)
       @stats.corrected_reads = add_to_count(@stats.corrected_reads, 1)
     }
     :unrecoverable => {
-      if @words.report(address) { @stats.losses = add_to_count(@stats.losses, 1) }
+      @report(address)
       @stats.unrecoverable_reads = add_to_count(@stats.unrecoverable_reads, 1)
     }
   }
+}
+
+// Reports a word as unrecoverable, which is a loss unless it's waiting already.
+inline fn Memory.report(edit self, address: Size) {
+  require address < @size()
+
+  if @words.report(address) { @stats.losses = add_to_count(@stats.losses, 1) }
 }
 
 // This has to be inline, since the compiler finds it too long to inline by itself, and a call would
@@ -48,7 +55,7 @@ inline fn Memory.scrub_next_words(edit self) -> Scrub {
   proof skipped_words_add_nothing(self, start, min(suspect, end), end)
   if suspect < end {
     waiting_before = @words.reports.count
-    found = scan.repair(edit @words, suspect, end)
+    found = scan.scrub(edit @words, suspect, end)
     proof new_reports_are_counted(old self, @words, start, end, @words.size())
     new = @words.reports.count - waiting_before
     @stats.losses = add_to_count(@stats.losses, new)
@@ -105,7 +112,7 @@ inline fn Memory.copy_word(edit self, from: Size, to: Size) -> Bool {
       true
     }
     :unrecoverable => {
-      if @words.report(to) { @stats.losses = add_to_count(@stats.losses, 1) }
+      @report(to)
       false
     }
   }

@@ -50,12 +50,12 @@ pub inline fn Words.write(edit self, address: Size, setting: u64) -> Bool {
   claim @stored(address) == encode(setting) and not @is_reported(address)
   claim @differs_only_at(old self, address)
 
-  @repair(address, setting)
+  @store_setting(address, setting)
   @reports.remove(address)
 }
 
 // Stores a setting with fresh check bits, and leaves the reports alone.
-pub inline fn Words.repair(edit self, address: Size, setting: u64) {
+pub inline fn Words.store_setting(edit self, address: Size, setting: u64) {
   require address < @size()
 
   @store(address, encode(setting))
