@@ -76,7 +76,9 @@ fn Radiation.strike_until(edit self, edit memory: Memory, first: F64, end: F64) 
   strikes
 }
 
-// It would take centuries to make enough strikes to overflow their count.
+// This is to strikes what `add_to_count` is to the statistics, and would also take centuries to
+// overflow. It can't call that, since a claim excuses only a panic that's written in the function
+// that it names, and callers' claims about an exposure name this one.
 internal fn one_more(strikes: Int) -> Int {
   strikes.checked_add(1) else panic("a count overflowed")
 }

@@ -9,6 +9,7 @@ part of magnets
 simd fn Memory.write_body(edit self, address: Size, setting: u64) {
   require address < @size()
 
+  // This needs no `add_to_count`. Each restoration has had its loss, so the count can't overflow.
   if @words.write(address, setting) { @stats.restorations += 1 }
 }
 
@@ -118,8 +119,8 @@ inline fn Memory.copy_word(edit self, from: Size, to: Size) -> Bool {
   }
 }
 
-// A count grows by at most one for each word that's visited, so it would take centuries to
-// overflow.
+// Each statistic that could overflow grows through this, so that a `never panics` claim, here or in
+// a caller, can excuse just that by name. At one for each word that's visited, it takes centuries.
 internal fn add_to_count(count: Int, more: Size) -> Int {
   count.checked_add(more) else panic("a count overflowed")
 }

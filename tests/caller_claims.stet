@@ -1,9 +1,12 @@
-// A caller whose claims use the definitions in former_names.stet. `stet prove` checks it.
+// A caller whose own claims name the definitions in former_names.stet, and the two functions where
+// a count may overflow. `stet prove` checks that such a caller needs no change.
 import magnets { Memory, Scrub }
+import ../radiation { Radiation }
 
 fn scrub(edit memory: Memory) -> Scrub {
   claim result.unrecoverable == (old memory).lost_in(result.start, result.end)
   claim result.new == (old memory).unreported_lost_in(result.start, result.end)
+  claim never panics except [magnets.add_to_count]
 
   memory.tick()
 }
@@ -17,8 +20,17 @@ fn save(edit memory: Memory, start: Size, end: Size, to: Size) -> Size {
   memory.copy_range(start, end, to)
 }
 
+fn irradiate(edit source: Radiation, edit memory: Memory) {
+  require memory.size() > 0
+
+  claim never panics except [radiation.one_more]
+
+  _ = source.expose(edit memory, 1.0)
+}
+
 fn main() {
-  var memory = Memory.new(16)
+  var memory = Memory.new(16), source = Radiation.new(1)
+  irradiate(edit source, edit memory)
   _ = scrub(edit memory)
   _ = save(edit memory, 0, 4, to: 8)
 }
