@@ -1,6 +1,7 @@
 // Times the questions about waiting words in a memory of a million, and checks their answers.
 import magnets { Memory }
 import random
+import ../tests/helpers { spoil }
 
 const size = 1_000_000
 const range_count = 10_000
@@ -11,10 +12,7 @@ data Range { start: Size, end: Size }
 
 fn memory_with(waiting: [Size]) -> Memory {
   var memory = Memory.new(size)
-  for address in waiting {
-    for bit in [0, 1] { memory.flip(address, bit) }
-  }
-
+  for address in waiting { spoil(edit memory, address) }
   while memory.stats.passes == 0 { _ = memory.tick() }
   memory
 }

@@ -43,8 +43,8 @@ def expect(name, source, output):
         sys.exit(f"{name} printed {printed}, and not {output}")
 
 
-def two_flips(address):
-    return [f"memory.flip({address}, 0)", f"memory.flip({address}, 1)"]
+def spoil(address):
+    return [f"helpers.spoil(edit memory, {address})"]
 
 
 folder.mkdir(parents=True, exist_ok=True)
@@ -56,12 +56,14 @@ expect("as_it_stands", example, [
     "1 settings were lost, and 1 restored",
 ])
 
+with_helpers = "import ../../tests/helpers\n" + example
+
 # This has no radiation, and marks where its first two ticks begin.
-quiet = changed(example, "memory, 0.1)", "memory, 0.0)")
+quiet = changed(with_helpers, "memory, 0.1)", "memory, 0.0)")
 marks = ['if memory.stats.passes == 0 and memory.cursor <= 8 { Console.print("tick") }']
 quiet = with_lines(quiet, before_exposure, marks)
 
-expect("lost_by_read", with_lines(quiet, before_loop, two_flips(500) + ["_ = memory.read(500)"]), [
+expect("lost_by_read", with_lines(quiet, before_loop, spoil(500) + ["_ = memory.read(500)"]), [
     "tick",
     "alarm: 1 more lost, 1 waiting",
     "tick",
@@ -70,7 +72,7 @@ expect("lost_by_read", with_lines(quiet, before_loop, two_flips(500) + ["_ = mem
     "1 settings were lost, and 1 restored",
 ])
 
-expect("lost_by_copy", with_lines(quiet, before_copy, two_flips(7)), [
+expect("lost_by_copy", with_lines(quiet, before_copy, spoil(7)), [
     "the bank lacks a lost setting",
     "tick",
     "alarm: 2 more lost, 2 waiting",
@@ -82,13 +84,12 @@ expect("lost_by_copy", with_lines(quiet, before_copy, two_flips(7)), [
 ])
 
 # Whatever finds a loss, and whenever, the alarm tells of it once, by the next tick.
-disturbed = "import random\n" + example + """
+disturbed = "import random\n" + with_helpers + """
 // Now and then this gives a word two flips, which a read or a copy may find before a tick does.
 fn disturb(edit memory: Memory, edit rng: random.Rng) {
   while rng.chance(0.3) {
     address = if rng.chance(0.3) { 7 } else { rng.below(memory.size()) }
-    memory.flip(address, 0)
-    memory.flip(address, 1)
+    helpers.spoil(edit memory, address)
     match rng.below(3) {
       0 => _ = memory.read(address)
       1 => _ = memory.copy_range(address, address + 1, to: rng.below(memory.size()))

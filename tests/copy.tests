@@ -2,15 +2,12 @@
 import magnets { Memory, Scrub, Stats }
 import sim
 import tasks
+import ./helpers { spoil, walk }
 
 fn memory_with_a_bank() -> Memory {
   var memory = Memory.new(16, words_per_tick: 8)
   for address in 0..4 { memory.write(address, u64(10 * (address + 1))) }
   memory
-}
-
-fn spoil(edit memory: Memory, address: Size) {
-  for bit in [0, 1] { memory.flip(address, bit) }
 }
 
 fn expect_clean(edit memory: Memory, start: Size, settings: [u64]) {
@@ -140,21 +137,11 @@ test "a lost setting that's copied onto itself is one loss" {
   expect memory.stats == Stats { unrecoverable_reads: 1, losses: 1 }
 }
 
-fn waiting_words(memory: Memory) -> List<Int> {
-  var found = List<Int>(), start = 0
-  while memory.lowest_waiting_in(start, memory.size()) is some(address) {
-    found.push(address)
-    start = address + 1
-  }
-
-  found
-}
-
 test "a copy of a copy passes the wait on" {
   var memory = memory_with_a_bank()
   spoil(edit memory, 1)
   expect memory.copy_range(0, 4, to: 8) == 3 and memory.copy_range(8, 12, to: 12) == 3
-  expect waiting_words(memory) == [1, 9, 13] and memory.read(15) == :clean(40)
+  expect walk(memory) == [1, 9, 13] and memory.read(15) == :clean(40)
   expect memory.stats == Stats { unrecoverable_reads: 2, losses: 3 }
 }
 

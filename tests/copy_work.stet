@@ -1,6 +1,7 @@
 // Copies the first words of a memory, some number of times. test/work.sh counts the instructions
 // that it runs with and without the copies.
 import magnets { Memory }
+import ./helpers { lose }
 
 fn main() {
   numbers = Env.args().map(arg => arg.to_int() else panic("an argument isn't a number"))
@@ -8,8 +9,7 @@ fn main() {
 
   // While a word is waiting, a copy has to check the record of reports too.
   var memory = Memory.new(size)
-  for bit in [0, 1] { memory.flip(size - 1, bit) }
-  _ = memory.read(size - 1)
+  lose(edit memory, size - 1)
 
   for _ in 0..times {
     if memory.copy_range(0, length, to) != length { panic("a copy missed a word") }

@@ -1,6 +1,7 @@
 // Asks both questions about a range of a million words, some number of times. test/work.sh counts
 // the instructions that it runs with and without the questions.
 import magnets { Memory }
+import ./helpers { lose }
 
 fn main() {
   numbers = Env.args().map(arg => arg.to_int() else panic("an argument isn't a number"))
@@ -9,10 +10,7 @@ fn main() {
   }
 
   var memory = Memory.new(1_000_000)
-  for address in [0, last_waiting] {
-    for bit in [0, 1] { memory.flip(address, bit) }
-    _ = memory.read(address)
-  }
+  for address in [0, last_waiting] { lose(edit memory, address) }
 
   // The ranges are in a list, so that the compiler can't ask just once.
   for (from, to) in List.filled(times, (start, end)) {

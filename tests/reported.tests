@@ -1,12 +1,13 @@
 // A word that a read or a tick has reported as unrecoverable stays so until it's written.
 import magnets { Bit, Memory, Scrub, Stats }
 import ../radiation { Radiation }
+import ./helpers { spoil }
 
 // Word 3 has two flips, which nothing has seen yet.
 fn memory_with_a_lost_word() -> Memory {
   var memory = Memory.new(16, words_per_tick: 8)
   memory.write(3, 1500)
-  for bit in [0, 1] { memory.flip(3, bit) }
+  spoil(edit memory, 3)
   memory
 }
 
@@ -48,7 +49,7 @@ test "a reported word stays unrecoverable when its bits flip back" {
 test "a reported word stays unrecoverable through a hundred strikes, until it's written" {
   var memory = Memory.new(1), radiation = Radiation.new(7)
   memory.write(0, 1500)
-  for bit in [0, 1] { memory.flip(0, bit) }
+  spoil(edit memory, 0)
   expect memory.read(0) == :unrecoverable
   expect radiation.expose(edit memory, 100.0) == 102
   expect memory.peek(0) == :unrecoverable and memory.waiting() == 1
@@ -68,10 +69,7 @@ test "a peek reports nothing" {
 
 test "a write ends the report of that word alone" {
   var memory = Memory.new(67, words_per_tick: 67)
-  for address in [63, 64, 66] {
-    for bit in [0, 1] { memory.flip(address, bit) }
-  }
-
+  for address in [63, 64, 66] { spoil(edit memory, address) }
   expect memory.tick() == Scrub { start: 0, end: 67, repaired: 0, unrecoverable: 3, new: 3 }
   memory.write(64, 9)
   for address in 63..67 { memory.flip(address, 2) }

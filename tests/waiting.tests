@@ -3,25 +3,7 @@ import magnets { Memory, Scrub, Stats }
 import random
 import sim
 import tasks
-
-fn spoil(edit memory: Memory, address: Size) {
-  for bit in [0, 1] { memory.flip(address, bit) }
-}
-
-fn lose(edit memory: Memory, address: Size) {
-  spoil(edit memory, address)
-  expect memory.read(address) == :unrecoverable
-}
-
-fn walk(memory: Memory) -> List<Int> {
-  var found = List<Int>(), start = 0
-  while memory.lowest_waiting_in(start, memory.size()) is some(address) {
-    found.push(address)
-    start = address + 1
-  }
-
-  found
-}
+import ./helpers { lose, spoil, walk }
 
 // Nothing has seen the damage yet.
 fn memory_with_three_spoiled() -> Memory {
@@ -57,7 +39,7 @@ test "a loss is counted once, however often it's seen" {
 
 test "only a write ends a wait, and a word that's lost again counts again" {
   var memory = memory_with_three_waiting()
-  for bit in [0, 1] { memory.flip(3, bit) }
+  spoil(edit memory, 3)  // This puts its bits back.
   expect memory.waiting() == 3
 
   for address in [5, 5, 4] { memory.write(address, 7) }
