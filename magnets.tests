@@ -1,5 +1,9 @@
+// Writes, reads, flips and ticks, and the mistakes that they refuse. tests/ has the other subjects.
 import sim
 import tasks
+
+// This lets the tests in tests/ see a word's bits, which callers can't.
+pub fn stored_bits(memory: Memory, address: Size) -> Word { memory.words.word(address) }
 
 test "a new memory holds clean zeros" {
   var memory = Memory.new(3)
@@ -24,20 +28,6 @@ test "a peek repairs nothing and counts nothing" {
   memory.flip(0, 70)
   expect memory.peek(0) == :corrected(1500) and memory.peek(0) == :corrected(1500)
   expect memory.stats == Stats {}
-}
-
-test "a word with two flips is unrecoverable until it's written" {
-  var memory = Memory.new(1)
-  memory.write(0, 1500)
-  memory.flip(0, 3)
-  memory.flip(0, each(4, 63, 64, 71))
-  damaged = memory.words.word(0)
-  expect memory.read(0) == :unrecoverable and memory.read(0) == :unrecoverable
-  expect memory.words.word(0) == damaged
-  expect memory.stats == Stats { unrecoverable_reads: 2, losses: 1 }
-
-  memory.write(0, 1600)
-  expect memory.read(0) == :clean(1600)
 }
 
 test "a bit that flips twice is back as it was" (setting: u64, bit: Bit) {
@@ -78,22 +68,6 @@ test "a tick repairs a flip before a second joins it, but only in its own words"
   for address in 0..4 { memory.flip(address, 66) }
   expect memory.read(0) == :corrected(1500) and memory.read(1) == :corrected(1500)
   expect memory.read(2) == :unrecoverable and memory.read(3) == :unrecoverable
-}
-
-test "the scrubber reports a word with two flips on each pass, and leaves it untouched" {
-  var memory = Memory.new(3)
-  memory.write(1, 1500)
-  memory.flip(1, 0)
-  memory.flip(1, each(1, 63, 64, 71))
-  damaged = memory.words.word(1)
-  for new in [1, 0, 0] {
-    expect memory.tick() == Scrub { start: 0, end: 3, repaired: 0, unrecoverable: 1, new }
-    expect memory.words.word(1) == damaged
-  }
-
-  memory.write(1, 1600)
-  expect memory.tick().unrecoverable == 0
-  expect memory.stats == Stats { unrecoverable_visits: 3, passes: 4, losses: 1, restorations: 1 }
 }
 
 fn memory_with_three_flips() -> Memory {

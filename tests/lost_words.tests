@@ -1,10 +1,41 @@
-// A word that a read or a tick has reported as unrecoverable stays so until it's written.
-import magnets { Bit, Memory, Scrub, Stats }
+// A word with two flips is unrecoverable. Once a read, a tick or a copy has reported it, it waits
+// until it's written, and counts as one loss. What a copy reports is tested in copy.tests.
+import magnets { Bit, Memory, Scrub, Stats, stored_bits }
 import ../radiation { Radiation }
-import ./helpers { spoil }
+import ./helpers { spoil, walk }
+
+test "a word with two flips is unrecoverable until it's written" {
+  var memory = Memory.new(1)
+  memory.write(0, 1500)
+  memory.flip(0, 3)
+  memory.flip(0, each(4, 63, 64, 71))
+  damaged = stored_bits(memory, 0)
+  expect memory.read(0) == :unrecoverable and memory.read(0) == :unrecoverable
+  expect stored_bits(memory, 0) == damaged
+  expect memory.stats == Stats { unrecoverable_reads: 2, losses: 1 }
+
+  memory.write(0, 1600)
+  expect memory.read(0) == :clean(1600)
+}
+
+test "the scrubber reports a word with two flips on each pass, and leaves it untouched" {
+  var memory = Memory.new(3)
+  memory.write(1, 1500)
+  memory.flip(1, 0)
+  memory.flip(1, each(1, 63, 64, 71))
+  damaged = stored_bits(memory, 1)
+  for new in [1, 0, 0] {
+    expect memory.tick() == Scrub { start: 0, end: 3, repaired: 0, unrecoverable: 1, new }
+    expect stored_bits(memory, 1) == damaged
+  }
+
+  memory.write(1, 1600)
+  expect memory.tick().unrecoverable == 0
+  expect memory.stats == Stats { unrecoverable_visits: 3, passes: 4, losses: 1, restorations: 1 }
+}
 
 // Word 3 has two flips, which nothing has seen yet.
-fn memory_with_a_lost_word() -> Memory {
+fn memory_with_one_spoiled() -> Memory {
   var memory = Memory.new(16, words_per_tick: 8)
   memory.write(3, 1500)
   spoil(edit memory, 3)
@@ -12,7 +43,7 @@ fn memory_with_a_lost_word() -> Memory {
 }
 
 test "a word that a read reported stays unrecoverable after a third flip, until it's written" {
-  var memory = memory_with_a_lost_word()
+  var memory = memory_with_one_spoiled()
   expect memory.read(3) == :unrecoverable
   memory.flip(3, 2)
   expect memory.tick() == Scrub { start: 0, end: 8, repaired: 0, unrecoverable: 1 }
@@ -26,7 +57,7 @@ test "a word that a read reported stays unrecoverable after a third flip, until 
 }
 
 test "a word that a tick reported stays unrecoverable when four flips make it look clean" {
-  var memory = memory_with_a_lost_word()
+  var memory = memory_with_one_spoiled()
   expect memory.tick() == Scrub { start: 0, end: 8, repaired: 0, unrecoverable: 1, new: 1 }
   for bit in [2, 3] { memory.flip(3, bit) }
   expect memory.peek(3) == :unrecoverable
@@ -36,7 +67,7 @@ test "a word that a tick reported stays unrecoverable when four flips make it lo
 }
 
 test "a reported word stays unrecoverable when its bits flip back" {
-  var memory = memory_with_a_lost_word()
+  var memory = memory_with_one_spoiled()
   expect memory.read(3) == :unrecoverable
   for bit in [1, 0] {
     memory.flip(3, bit)
@@ -61,7 +92,7 @@ test "a reported word stays unrecoverable through a hundred strikes, until it's 
 }
 
 test "a peek reports nothing" {
-  var memory = memory_with_a_lost_word()
+  var memory = memory_with_one_spoiled()
   expect memory.peek(3) == :unrecoverable
   memory.flip(3, 1)
   expect memory.read(3) == :corrected(1500)
@@ -115,4 +146,57 @@ fn expect_pass_finds_only(edit memory: Memory, lost: Int) {
     scrub = memory.tick()
     expect scrub.repaired == 0 and scrub.unrecoverable == Int(scrub.start <= lost < scrub.end)
   }
+}
+
+// Nothing has seen the damage yet.
+fn memory_with_three_spoiled() -> Memory {
+  var memory = Memory.new(16, words_per_tick: 8)
+  for address in [3, 5, 12] { spoil(edit memory, address) }
+  memory
+}
+
+pub fn memory_with_three_waiting() -> Memory {
+  var memory = memory_with_three_spoiled()
+  _ = memory.read(12)
+  for _ in 0..2 { _ = memory.tick() }
+  memory
+}
+
+test "a read or a tick starts a wait, and a peek doesn't" {
+  var memory = memory_with_three_spoiled()
+  expect memory.peek(3) == :unrecoverable and memory.waiting() == 0 and walk(memory) == []
+  expect memory.read(12) == :unrecoverable and memory.waiting() == 1
+  expect memory.tick() == Scrub { start: 0, end: 8, repaired: 0, unrecoverable: 2, new: 2 }
+  expect memory.tick() == Scrub { start: 8, end: 16, repaired: 0, unrecoverable: 1, new: 0 }
+  expect memory.waiting() == 3 and walk(memory) == [3, 5, 12]
+}
+
+test "a loss is counted once, however often it's seen" {
+  var memory = memory_with_three_waiting()
+  expect memory.tick() == Scrub { start: 0, end: 8, repaired: 0, unrecoverable: 2, new: 0 }
+  expect memory.tick() == Scrub { start: 8, end: 16, repaired: 0, unrecoverable: 1, new: 0 }
+  expect memory.read(3) == :unrecoverable
+  expect memory.stats
+    == Stats { losses: 3, unrecoverable_reads: 2, unrecoverable_visits: 6, passes: 2 }
+}
+
+test "only a write ends a wait, and a word that's lost again counts again" {
+  var memory = memory_with_three_waiting()
+  spoil(edit memory, 3)  // This puts its bits back.
+  expect memory.waiting() == 3
+
+  for address in [5, 5, 4] { memory.write(address, 7) }
+  expect walk(memory) == [3, 12] and memory.stats.losses == 3 and memory.stats.restorations == 1
+
+  spoil(edit memory, 5)
+  expect memory.tick() == Scrub { start: 0, end: 8, repaired: 0, unrecoverable: 2, new: 1 }
+  expect memory.waiting() == 3 and memory.stats.losses == 4 and memory.stats.restorations == 1
+}
+
+test "damage that's overwritten or repaired before it's reported is no loss" {
+  var memory = memory_with_three_spoiled()
+  memory.write(3, 7)
+  memory.flip(4, 70)
+  expect memory.tick() == Scrub { start: 0, end: 8, repaired: 1, unrecoverable: 1, new: 1 }
+  expect walk(memory) == [5] and memory.stats.losses == 1 and memory.stats.restorations == 0
 }
