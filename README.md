@@ -155,7 +155,7 @@ A word with three or more flips before it's reported can pass for one with a sin
 The claims about single calls are in magnets.stet and radiation.stet, and those about several are in proved.stet. The proofs are about the source, and trust the compiler and Stet's `random`. That an exposure ends isn't proved. Its mean has no upper limit, and a strike takes about 20 ns, so a mean such as 1e18 in effect hangs.
 
 ## What's only tested
-- What three or more flips in an unreported word read as, against a plain memory (tests/plain_memory.tests), and the figures for neighboring flips (magnets.tests).
+- What three or more flips in an unreported word read as, against a plain memory (tests/plain_memory.tests), and the figures for neighboring flips (tests/misreading.tests).
 - That the example's alarm tells of every loss once, by the next tick. test/example.py runs it with words lost at random points.
 - That radiation is repeatable whatever the memory holds, is even and Poisson-distributed, and makes the same strikes as a plain version.
 - That the machine code gives the right answers with AVX-512, with only AVX2, and with neither. test/processors.py runs each version on every single and double flip, on reported words whose bits flip back, and on the control benchmark. It needs Python, objdump and x86-64 Linux, and is reported as skipped on a machine that can't run all three. Nothing tests a build for arm64.
