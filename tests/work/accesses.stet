@@ -1,6 +1,7 @@
-// Reads, peeks and writes in two loops, since the compiler would inline any function that had only
-// one caller. test/work.sh counts the instructions that it runs with and without the rounds.
+// Makes rounds of a read, a write and a peek. They're shared between two loops, since the compiler
+// would inline any function that had only one caller.
 import magnets { Memory }
+import ./arguments { four_numbers }
 
 fn raise(edit memory: Memory, address: Size, rounds: Int) {
   for _ in 0..rounds {
@@ -19,13 +20,10 @@ fn lower(edit memory: Memory, address: Size, rounds: Int) {
 }
 
 fn main() {
-  numbers = Env.args().map(arg => arg.to_int() else panic("an argument isn't a number"))
-  [size, raised, lowered, rounds] = numbers else {
-    panic("usage: access_work SIZE RAISED LOWERED ROUNDS")
-  }
+  (size, raised, lowered, rounds) = four_numbers("accesses SIZE RAISED LOWERED ROUNDS")
 
   var memory = Memory.new(size)
   memory.write(lowered, 1_000_000)
-  raise(edit memory, raised, rounds)
-  lower(edit memory, lowered, rounds)
+  raise(edit memory, raised, rounds / 2)
+  lower(edit memory, lowered, rounds / 2)
 }

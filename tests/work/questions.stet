@@ -1,13 +1,10 @@
-// Asks both questions about a range of a million words, some number of times. test/work.sh counts
-// the instructions that it runs with and without the questions.
+// Asks both questions about a range of a million words, some number of times.
 import magnets { Memory }
-import ./helpers { lose }
+import ../helpers { lose }
+import ./arguments { four_numbers }
 
 fn main() {
-  numbers = Env.args().map(arg => arg.to_int() else panic("an argument isn't a number"))
-  [last_waiting, start, end, times] = numbers else {
-    panic("usage: question_work LAST_WAITING START END TIMES")
-  }
+  (last_waiting, start, end, times) = four_numbers("questions LAST_WAITING START END TIMES")
 
   var memory = Memory.new(1_000_000)
   for address in [0, last_waiting] { lose(edit memory, address) }

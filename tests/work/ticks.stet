@@ -1,12 +1,9 @@
-// Fills a memory, flips some bits in every word, and then makes some ticks. test/work.sh counts the
-// instructions that it runs with and without the ticks.
+// Fills a memory, flips some bits in every word, and then makes some ticks.
 import magnets { Memory }
+import ./arguments { four_numbers }
 
 fn main() {
-  numbers = Env.args().map(arg => arg.to_int() else panic("an argument isn't a number"))
-  [size, words_per_tick, flips, ticks] = numbers else {
-    panic("usage: tick_work SIZE WORDS_PER_TICK FLIPS TICKS")
-  }
+  (size, words_per_tick, flips, ticks) = four_numbers("ticks SIZE WORDS_PER_TICK FLIPS TICKS")
 
   var memory = Memory.new(size, words_per_tick)
   for address in 0..size {
