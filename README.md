@@ -164,8 +164,8 @@ The claims about single calls are in magnets.stet and radiation.stet, and those 
 - That reads, writes and peeks are inlined in a caller's loops. test/work.sh limits their instructions too.
 - That the questions are quick. test/work.sh also limits their instructions on the longest ranges of a million words.
 - That a million words are scrubbed 50 times over in seconds, and that no reported word comes back in 300 passes of the built program. test/full_size.sh also checks the built questions' answers, with up to a million words waiting, and copies of up to 999,999 words.
-- That passing loop counters to a call doesn't make the compiler copy out the caller's loops (test/callers.py and test/three_flips.sh).
-- That 1,024 calls in a row check and build in seconds, for every call but a tick, and that a loop of ticks does (test/long_callers.py).
+- That passing loop counters to a call doesn't make the compiler copy out the caller's loops (test/build_nested_loops.py).
+- That 1,024 calls in a row check and build in seconds, for every call but a tick, and that a loop of ticks does (test/build_calls_in_a_row.py).
 
 ## What's checked at run time
 These are the caller's mistakes, and panic. Each has a test.
