@@ -7,7 +7,9 @@ from pathlib import Path
 
 folder = Path("tmp/example")
 
-example = re.search(r"```stet\n(.*?)```", Path("README.md").read_text(), re.DOTALL)[1]
+readme = Path("README.md").read_text()
+shown_output = re.search(r"```text\n(.*?)```", readme, re.DOTALL)[1].splitlines()
+example = re.search(r"```stet\n(.*?)```", readme, re.DOTALL)[1]
 example = example.replace("lab/magnets/radiation", "../../radiation").replace("lab/", "")
 
 # The places where lines are put in.
@@ -49,12 +51,15 @@ def spoil(address):
 
 folder.mkdir(parents=True, exist_ok=True)
 
-expect("as_it_stands", example, [
+output = [
     "alarm: 1 more lost, 1 waiting",
     "magnet 7 is set to 1500",
     "the scrubber repaired 113 flips",
     "1 settings were lost, and 1 restored",
-])
+]
+expect("as_it_stands", example, output)
+if shown_output != output:
+    sys.exit(f"README.md should say that its example prints {output}")
 
 with_helpers = "import ../../tests/helpers\n" + example
 
